@@ -1,0 +1,54 @@
+// How hoops turn, and whether a body gets through one.
+//
+// A hoop is seen from the side, and turns like a propeller. A body that flies at its opening clears
+// it, and one that flies at its rim clips it.
+import math { pi }
+import ./motion { Body }
+import ./rigging { Phase, Prop, hoop_period }
+import ./ring { Cell }
+
+pub const radius = 48
+
+// From a hoop's middle to its rim.
+pub data Spoke { x: i8, y: i8 }
+
+// Rounded once, when the program is built, so the act itself never touches a fraction.
+const spokes = List.filled_by(hoop_period, step => {
+  angle = pi * F64(step) / F64(hoop_period)
+  Spoke { x: share_of_radius(angle.cos()), y: share_of_radius(angle.sin()) }
+})
+
+fn share_of_radius(share: F64) -> i8 {
+  i8((share * F64(radius)).round().to_int() else panic("a sine is finite"))
+}
+
+pub fn turned(phase: Phase) -> Phase { (phase + 1) % hoop_period }
+
+pub fn spoke(lead: Phase, phase: Phase) -> Spoke { spokes[(lead + phase) % hoop_period] }
+
+pub type Passage = apart | cleared | clipped
+
+// What a prop does to a body that moves from `before` to `after` in one tick. A hoop judges each
+// pass once, when the body's waist is closest to its middle.
+pub fn passage(prop: Prop, phase: Phase, before: Body, after: Body) -> Passage {
+  :hoop(lead) = prop.kind else return :apart
+  if not is_within(before, prop.cell) and not is_within(after, prop.cell) { return :apart }
+  if not is_nearing(before, prop.cell) or is_nearing(after, prop.cell) { return :apart }
+  if is_open(spoke(lead, phase), before) { :cleared } else { :clipped }
+}
+
+fn is_within(body: Body, hoop: Cell) -> Bool {
+  (dx, dy) = (hoop.middle_x() - body.at.x, hoop.middle_y() - body.waist_y())
+  dx * dx + dy * dy <= radius * radius
+}
+
+fn is_nearing(body: Body, hoop: Cell) -> Bool {
+  (hoop.middle_x() - body.at.x) * body.vx + (hoop.middle_y() - body.waist_y()) * body.vy > 0
+}
+
+// A hoop is open to a body whose path is at least 27 degrees, a slope of 1 in 2, off its plane.
+fn is_open(rim: Spoke, body: Body) -> Bool {
+  across = body.vx * rim.y - body.vy * rim.x
+  along = body.vx * rim.x + body.vy * rim.y
+  2 * across.abs() >= along.abs()
+}

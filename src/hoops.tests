@@ -1,0 +1,39 @@
+import ./helpers { hoop, platform }
+import ./motion { Velocity }
+import ./ring { Point }
+
+const flat = 0
+const upright = hoop_period / 2
+
+// Moves a body in a straight line past cell (60, 10), `above` units over its middle, and lists what
+// the prop does to it.
+fn fly_past(prop: Prop, phase: Phase, vx: Velocity, vy: Velocity, above: Int = 0) -> List<Passage> {
+  path = List.filled_by(21, i => {
+    Body { at: Point { x: 968 + vx * (i - 10), y: 304 + above + vy * (i - 10) }, vx, vy }
+  })
+
+  List.filled_by(20, i => passage(prop, phase, path[i], path[i + 1])).filter(met => met != :apart)
+}
+
+test "a body clears a hoop's opening and clips its rim, once for each pass" {
+  speed = each(-20, -7, 1, 7, 20)
+  expect fly_past(hoop(60, 10), upright, speed, 0) == [:cleared]
+  expect fly_past(hoop(60, 10), flat, speed, 0) == [:clipped]
+  expect fly_past(hoop(60, 10), flat, 0, speed) == [:cleared]
+  expect fly_past(hoop(60, 10), upright, 0, speed) == [:clipped]
+}
+
+test "a hoop opens between 26 and 30 degrees" {
+  expect fly_past(hoop(60, 10), each(7, 41), 5, 0) == [:clipped]
+  expect fly_past(hoop(60, 10), each(8, 40), 5, 0) == [:cleared]
+}
+
+test "a hoop's lead turns it ahead of the others" {
+  expect fly_past(hoop(60, 10, lead: upright), flat, 5, 0) == [:cleared]
+}
+
+test "only a hoop that's within reach counts" {
+  expect fly_past(hoop(60, 10), upright, 5, 0, above: radius) == [:cleared]
+  expect fly_past(hoop(60, 10), each(flat, upright), 5, 0, above: radius + 1).is_empty()
+  expect fly_past(platform(60, 10), flat, 5, 0).is_empty()
+}

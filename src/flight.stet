@@ -1,0 +1,100 @@
+// A flight among the props: one tick of it, and a prediction of the rest.
+//
+// A flight depends on the props and never on other tumblers, which is why it can be predicted
+// exactly.
+import ./hoops
+import ./motion { Body, Speed }
+import ./rigging { Phase, Prop, Rig, Tilt }
+import ./ring { Cell, Point }
+import ./seesaw { End }
+
+// How many ticks ahead a tumbler can see. Trampolines can keep a body up forever.
+pub const foresight = 300
+
+const softest_bounce = 18
+const tilted_bounce_drift = 6
+
+pub type Ending = platform(Cell) | seesaw(End, Speed) | miss
+
+// One tick of a flight. `hoops` counts those that the body cleared.
+pub data Move { body: Body, hoops: Size = 0, is_bounce: Bool = false, ending: Ending? = none }
+
+// Moves a body on by a tick. `phase` is where the hoops are at the start of that tick.
+pub fn fly(rig: Rig, phase: Phase, body: Body) -> Move {
+  move = move_ignoring_hoops(rig, body)
+  if rig.props.any(prop => hoops.passage(prop, phase, body, move.body) is :clipped) {
+    return Move { body: move.body, ending: :miss }
+  }
+
+  cleared = rig.props.count(prop => hoops.passage(prop, phase, body, move.body) is :cleared)
+  Move { ..move, hoops: cleared }
+}
+
+fn move_ignoring_hoops(rig: Rig, body: Body) -> Move {
+  next = body.moved()
+  speed = max(-body.vy, 0)
+  if comes_down_on(ring.seesaw_pivot, ring.seesaw_reach, body.at, next.at) {
+    end = seesaw.end_at(next.at.x)
+    return Move { body: set_on(ring.seesaw_pivot, next), ending: :seesaw(end, speed) }
+  }
+
+  prop = prop_underfoot(rig, body.at, next.at)
+    else return Move { body: next, ending: if next.touches_net() { :miss } else { none } }
+
+  if prop.kind is :trampoline(tilt) {
+    Move { body: bounced(set_on(prop.cell, next), speed, tilt), is_bounce: true }
+  } else {
+    Move { body: set_on(prop.cell, next), ending: :platform(prop.cell) }
+  }
+}
+
+fn prop_underfoot(rig: Rig, from: Point, to: Point) -> Prop? {
+  if catches(rigging.ladder_perch, from, to) { return rigging.ladder_perch }
+  rig.props.first_where(prop => catches(prop, from, to))
+}
+
+fn catches(prop: Prop, from: Point, to: Point) -> Bool {
+  prop.kind is not :hoop(_) and comes_down_on(prop.cell, rigging.reach(prop.kind), from, to)
+}
+
+// A body that's on its way up passes in front of a surface.
+fn comes_down_on(cell: Cell, reach: u8, from: Point, to: Point) -> Bool {
+  to.y <= cell.top() < from.y and (to.x / ring.cell_width - cell.column).abs() <= reach
+}
+
+fn set_on(cell: Cell, body: Body) -> Body {
+  require cell.top() <= ring.roof
+
+  Body { ..body, at: Point { x: body.at.x, y: cell.top() } }
+}
+
+fn bounced(body: Body, speed: Speed, tilt: Tilt) -> Body {
+  vx = match tilt {
+    :level => body.vx
+    :rightward => tilted_bounce_drift
+    :leftward => -tilted_bounce_drift
+  }
+
+  Body { at: body.at, vx, vy: max(speed, softest_bounce) }
+}
+
+// The rest of a flight, which ends on its last tick.
+pub data Arc { ending: Ending, ticks: Int, hoops: Int, bounces: Int }
+
+// Returns none if the body would still be in the air after `foresight` ticks.
+pub fn predict(rig: Rig, phase: Phase, body: Body) -> Arc? {
+  var flier = body, now = phase, cleared = 0, bounces = 0
+  for tick in 0..foresight {
+    move = fly(rig, now, flier)
+    cleared += move.hoops
+    if move.is_bounce { bounces += 1 }
+    if move.ending is some(ending) {
+      return Arc { ending, ticks: tick + 1, hoops: cleared, bounces }
+    }
+
+    flier = move.body
+    now = hoops.turned(now)
+  }
+
+  none
+}

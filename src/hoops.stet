@@ -46,9 +46,9 @@ fn is_nearing(body: Body, hoop: Cell) -> Bool {
   (hoop.middle_x() - body.at.x) * body.vx + (hoop.middle_y() - body.waist_y()) * body.vy > 0
 }
 
-// A hoop is open to a body whose path is at least 27 degrees, a slope of 1 in 2, off its plane.
+// A hoop is open to a body whose path is at least 45 degrees off its plane.
 fn is_open(rim: Spoke, body: Body) -> Bool {
   across = body.vx * rim.y - body.vy * rim.x
   along = body.vx * rim.x + body.vy * rim.y
-  2 * across.abs() >= along.abs()
+  across.abs() >= along.abs()
 }

@@ -23,9 +23,9 @@ test "a body clears a hoop's opening and clips its rim, once for each pass" {
   expect fly_past(hoop(60, 10), upright, 0, speed) == [:clipped]
 }
 
-test "a hoop opens between 26 and 30 degrees" {
-  expect fly_past(hoop(60, 10), each(7, 41), 5, 0) == [:clipped]
-  expect fly_past(hoop(60, 10), each(8, 40), 5, 0) == [:cleared]
+test "a hoop opens at 45 degrees" {
+  expect fly_past(hoop(60, 10), each(11, 37), 5, 0) == [:clipped]
+  expect fly_past(hoop(60, 10), each(12, 36), 5, 0) == [:cleared]
 }
 
 test "a hoop's lead turns it ahead of the others" {

@@ -1,4 +1,5 @@
 // Short ways to set up a ring in a test.
+import random
 import ./rigging { Phase, Prop, Rig, Tilt }
 import ./ring { Cell, Column, Row }
 
@@ -28,4 +29,19 @@ pub fn rig_of_those_that_fit(props: [Prop]) -> Rig {
   }
 
   built
+}
+
+// Up to 15 props, spread evenly. Generated props would crowd into the corners.
+pub fn random_rig(seed: u64) -> Rig {
+  var rng = random.new(seed), props = List<Prop>()
+  for _ in 0..rng.below(16) {
+    (column, row) = (5 + rng.below(70), 2 + rng.below(14))
+    props.push(match rng.below(4) {
+      0 => hoop(column, row, rng.below(rigging.hoop_period))
+      1 => trampoline(column, row, Tilt.all[rng.below(3)])
+      else => platform(column, row)
+    })
+  }
+
+  rig_of_those_that_fit(props)
 }

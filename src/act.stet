@@ -1,0 +1,168 @@
+// The state of the whole act, and how it moves on by one tick.
+import arrays
+import ./flight
+import ./hoops
+import ./leap { Opening, Stance }
+import ./motion { Body }
+import ./rigging { Phase, Rig }
+import ./ring { Cell, Point, X }
+import ./seesaw { End }
+import ./troupe { Activity, Launch, Tumbler }
+
+// In units a tick.
+const walking_speed = 7
+const climbing_speed = 6
+const sliding_speed = 10
+
+// The room that a tumbler leaves for the one ahead in a queue.
+const queue_gap = 64
+
+// Everything that moves. The next scene follows from this and the rig alone, so it mustn't hold a
+// score or a count of ticks, or it would never repeat. The seesaw's tilt follows from its riders.
+pub data Scene { phase: Phase, activities: [Activity; troupe.size] }
+
+pub fn Scene.opening() -> Scene {
+  on_ladder = Activity.waiting(Stance { perch: ring.ladder_top })
+  foot = ring.ladder_top.middle_x()
+  Scene {
+    phase: 0,
+    activities: [:riding(:right), off_to_ladder(foot + 160), off_to_ladder(foot), on_ladder],
+  }
+}
+
+pub fn Scene.activity(self, tumbler: Tumbler) -> Activity { @activities[Int(tumbler)] }
+
+// Everyone acts on the same old scene, so their order doesn't matter.
+pub fn Scene.next(self, rig: Rig) -> Scene {
+  activities = arrays.map(Tumbler.all, tumbler => @next_activity(rig, tumbler))
+  Scene { phase: hoops.turned(@phase), activities }
+}
+
+fn Scene.next_activity(self, rig: Rig, tumbler: Tumbler) -> Activity {
+  match @activity(tumbler) {
+    :heading(at, stance) => if @is_held_up(tumbler, at, stance.perch) {
+      :heading(at, stance)
+    } else {
+      approach(at, stance)
+    }
+    :waiting(stance) => @consider_leap(rig, tumbler, stance)
+    :flying(body, launch) => fly_on(rig, @phase, body, launch)
+    :riding(end) => @ride(rig, tumbler, end)
+    :falling(body) => fall(body)
+    :in_net(x, ticks) => if ticks > 0 { :in_net(x, ticks - 1) } else { off_to_ladder(x) }
+    :sliding(at) => slide(at)
+  }
+}
+
+fn off_to_ladder(x: X) -> Activity {
+  :heading(Point { x, y: 0 }, Stance { perch: ring.ladder_top })
+}
+
+fn slide(at: Point) -> Activity {
+  if at.y == 0 { return off_to_ladder(at.x) }
+  :sliding(Point { ..at, y: toward(at.y, 0, sliding_speed) })
+}
+
+// Only the ladder's mark can be above a tumbler who's heading for it.
+fn approach(at: Point, stance: Stance) -> Activity {
+  mark = leap.mark(stance.perch)
+  if at.x != mark.x {
+    :heading(Point { ..at, x: toward(at.x, mark.x, walking_speed) }, stance)
+  } else if at.y != mark.y {
+    :heading(Point { ..at, y: toward(at.y, mark.y, climbing_speed) }, stance)
+  } else {
+    :waiting(stance)
+  }
+}
+
+fn toward(from: Int, to: Int, speed: Int) -> Int { to.clamp(from - speed, from + speed) }
+
+fn distance_to_mark(at: Point, perch: Cell) -> Int {
+  mark = leap.mark(perch)
+  (at.x - mark.x).abs() + (at.y - mark.y).abs()
+}
+
+// Ties go by the order of the troupe, so the head of a queue is never held up.
+fn Scene.is_held_up(self, tumbler: Tumbler, at: Point, perch: Cell) -> Bool {
+  own = distance_to_mark(at, perch)
+  Tumbler.all.any(other => {
+    theirs = match @activity(other) {
+      :heading(there, stance) if stance.perch == perch => distance_to_mark(there, perch)
+      :waiting(stance) if stance.perch == perch => 0
+      else => return false
+    }
+
+    (theirs, Int(other)) < (own, Int(tumbler)) and own - theirs <= queue_gap
+  })
+}
+
+// Each tumbler's cue is on a tick of their own, so two never go for the same end at once.
+fn Scene.consider_leap(self, rig: Rig, tumbler: Tumbler, stance: Stance) -> Activity {
+  if @phase % leap.cue_period != Int(tumbler) { return :waiting(stance) }
+  if leap.choose(rig, hoops.turned(@phase), stance, @seesaw_opening(rig)) is some(takeoff) {
+    :flying(takeoff, :leapt)
+  } else if stance.cues_waited < leap.patience {
+    :waiting(Stance { ..stance, cues_waited: stance.cues_waited + 1 })
+  } else if stance.perch == ring.ladder_top {
+    :waiting(stance)
+  } else {
+    :sliding(leap.mark(stance.perch))
+  }
+}
+
+// The end opposite whoever will be the last to land on the seesaw, or else opposite its rider.
+fn Scene.seesaw_opening(self, rig: Rig) -> Opening {
+  var opening = Opening { end: @low_end().other(), ready_in: 0 }
+  for activity in @activities {
+    :flying(body, _) = activity else continue
+    arc = flight.predict(rig, @phase, body) else continue
+    if arc.ending is :seesaw(end, _) and arc.ticks > opening.ready_in {
+      opening = Opening { end: end.other(), ready_in: arc.ticks }
+    }
+  }
+
+  opening
+}
+
+pub fn Scene.low_end(self) -> End {
+  if @load(:left) > @load(:right) { :left } else { :right }
+}
+
+fn Scene.load(self, end: End) -> Int {
+  Tumbler.all.sum(tumbler => if @activity(tumbler) == :riding(end) {
+    Int(tumbler.weight)
+  } else {
+    0
+  })
+}
+
+fn fly_on(rig: Rig, phase: Phase, body: Body, launch: Launch) -> Activity {
+  move = flight.fly(rig, phase, body)
+  ending = move.ending else return :flying(move.body, launch)
+  match ending {
+    :platform(perch) => :heading(move.body.at, Stance { perch, came_by_leap: launch is :leapt })
+    :seesaw(end, _) => :riding(end)
+    :miss => :falling(move.body)
+  }
+}
+
+// Someone who has missed drops straight down, behind the props.
+fn fall(body: Body) -> Activity {
+  if body.at.y <= ring.net_height { return :in_net(body.at.x, troupe.recovery_time) }
+  :falling(Body { at: body.at, vx: 0, vy: min(body.vy, -1) }.moved())
+}
+
+// Riders who share an end share the energy too.
+fn Scene.ride(self, rig: Rig, tumbler: Tumbler, end: End) -> Activity {
+  impacts = Tumbler.all.filter_map(lander => @impact(rig, lander, end.other()))
+  if impacts.is_empty() { return :riding(end) }
+  riders = @activities.count(activity => activity == :riding(end))
+  :flying(seesaw.throw(end, tumbler.weight, impacts.sum() / riders), :thrown)
+}
+
+// Returns none unless this tumbler lands on this end during the tick.
+fn Scene.impact(self, rig: Rig, lander: Tumbler, end: End) -> Size? {
+  :flying(body, _) = @activity(lander) else return none
+  some(:seesaw(struck, speed)) = flight.fly(rig, @phase, body).ending else return none
+  if struck == end { seesaw.impact(lander.weight, speed) } else { none }
+}

@@ -1,0 +1,35 @@
+// What the crowd makes of each tick.
+import ./act { Scene }
+import ./flight
+import ./rigging { Rig }
+
+const points_per_hoop = 100
+
+// Someone who is falling after a miss doesn't count as aloft.
+pub data Feat { aloft: Size, hoops: Size }
+
+// What happens in the tick that starts from this scene.
+pub fn feat(rig: Rig, scene: Scene) -> Feat {
+  claim result.aloft == scene.activities.count(activity => activity is :flying(_, _))
+  claim if result.hoops > 0 { result.aloft > 0 }
+
+  var aloft = 0, hoops = 0
+  for activity in scene.activities {
+    :flying(body, _) = activity else continue
+    aloft += 1
+    hoops += flight.fly(rig, scene.phase, body).hoops
+  }
+
+  Feat { aloft, hoops }
+}
+
+// Each body aloft multiplies what the others earn.
+pub fn Feat.points(self) -> Size { @aloft * (@aloft + points_per_hoop * @hoops) }
+
+// Hoops are only ever cleared by someone who is aloft.
+pub proof fn more_earns_more(lesser: Feat, greater: Feat) {
+  require lesser.aloft <= greater.aloft, lesser.hoops <= greater.hoops, lesser != greater
+  require greater.aloft > 0
+
+  claim lesser.points() < greater.points()
+}

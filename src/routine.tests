@@ -1,0 +1,47 @@
+import ./helpers { hoop, platform, random_rig, rig_of, trampoline }
+
+// Runs the act from its opening until it repeats, or for `limit` ticks.
+fn watch(take rig: Rig, limit: Int = 20_000) -> Routine {
+  var routine = Routine.new(rig, Scene.opening())
+  while routine.lap is none and routine.tally.ticks < limit { _ = routine.tick() }
+  routine
+}
+
+test "the opening act repeats, but its falls keep it from being endless" {
+  expect watch(Rig.new()).lap is some(lap) and lap.verdict() == :has_falls
+}
+
+test "a platform under each throw makes an endless act that never touches the floor" {
+  lap = watch(rig_of([platform(23, 3), platform(57, 3)])).lap else panic("it didn't repeat")
+  expect lap.verdict() == :endless and lap.ticks_on_floor == 0
+}
+
+test "an act in which nobody can jump repeats, but is only stalled" {
+  // Each rider waits for a landing, so it doesn't matter what the rig is.
+  var routine = Routine.new(Rig.new(), Scene { phase: 0, activities: [:riding(:left); 4] })
+  for _ in 0..47 { _ = routine.tick() }
+  expect routine.lap is none  // The hoops' shaft hasn't come around yet.
+  _ = routine.tick()
+  expect routine.lap is some(lap) and lap.ticks == 48 and lap.verdict() == :stalled
+}
+
+test "a lap is the shortest way back to the same scene, and its tally is what happens" (seed: u64) {
+  routine = watch(random_rig(seed), limit: 2500)
+  lap = routine.lap else return
+  var scene = routine.scene, falls = 0, hoops = 0, has_flown = false
+  for tick in 1..=lap.ticks {
+    next = scene.next(routine.rig)
+    expect (next == routine.scene) == (tick == lap.ticks)
+    hoops += applause.feat(routine.rig, scene).hoops
+    for tumbler in Tumbler.all {
+      if scene.activity(tumbler) is not :flying(_, _) { continue }
+      has_flown = true
+      if next.activity(tumbler) is :falling(_) { falls += 1 }
+    }
+
+    scene = next
+  }
+
+  expect lap.falls == falls and lap.hoops == hoops
+  expect (lap.verdict() == :endless) == (has_flown and falls == 0)
+}

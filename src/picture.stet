@@ -1,0 +1,42 @@
+// Draws the whole ring, from back to front.
+import extra/tui { Frame }
+import ./app { App, Snapshot }
+import ./drawing { Stage }
+import ./figures
+import ./ring
+import ./scenery
+import ./troupe { Tumbler }
+
+// For how many ticks a trail keeps its tumbler's color.
+const fresh_trail = 14
+
+pub fn draw(state: App) -> Frame {
+  scene = state.routine.scene
+  var stage = Stage.new()
+  draw_trails(edit stage, state.history)
+  scenery.draw_tent(edit stage)
+  draw_misses(edit stage, state.history)
+  scenery.draw_seesaw(edit stage, scene.low_end())
+  for prop in state.routine.rig.props { scenery.draw_prop(edit stage, prop, scene.phase) }
+  figures.draw_troupe(edit stage, scene)
+  stage.frame
+}
+
+fn draw_trails(edit stage: Stage, history: Deque<Snapshot>) {
+  for index, past in history {
+    is_fresh = history.size - index <= fresh_trail
+    if not is_fresh and past.scene.phase % 3 != 0 { continue }
+    for tumbler in Tumbler.all {
+      :flying(body, _) = past.scene.activity(tumbler) else continue
+      stage.dot(body.at.x, body.waist_y(), if is_fresh { figures.ink(tumbler) } else { :shadow })
+    }
+  }
+}
+
+fn draw_misses(edit stage: Stage, history: Deque<Snapshot>) {
+  for past in history {
+    for activity in past.scene.activities {
+      if activity is :in_net(x, _) { stage.write(x / ring.cell_width, ring.net_row, "●", :red) }
+    }
+  }
+}

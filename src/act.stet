@@ -32,6 +32,18 @@ pub fn Scene.opening() -> Scene {
 
 pub fn Scene.activity(self, tumbler: Tumbler) -> Activity { @activities[Int(tumbler)] }
 
+// The scene after the rig has been edited. Anyone whose platform has gone drops into the net.
+pub fn Scene.on_new_rig(self, rig: Rig) -> Scene {
+  activities = arrays.map(@activities, activity => match activity {
+    :heading(_, stance) | :waiting(stance) if not rig.has_platform(stance.perch) => {
+      Activity.falling(Body { at: activity.position(), vx: 0, vy: 0 })
+    }
+    else => activity
+  })
+
+  Scene { phase: @phase, activities }
+}
+
 // Everyone acts on the same old scene, so their order doesn't matter.
 pub fn Scene.next(self, rig: Rig) -> Scene {
   activities = arrays.map(Tumbler.all, tumbler => @next_activity(rig, tumbler))

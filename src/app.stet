@@ -1,7 +1,8 @@
 // The state of the program, and what the player can do to it. It knows nothing about the screen.
 import ./act { Scene }
 import ./applause { Feat }
-import ./rigging { Rig }
+import ./rigging { Kind, Prop, Refusal, Rig }
+import ./ring { Cell }
 import ./routine { Routine }
 
 pub const ticks_per_second = 25
@@ -12,10 +13,17 @@ const history_ticks = 10 * ticks_per_second
 // A scene, and what happened in the tick that led to it.
 pub data Snapshot { scene: Scene, feat: Feat }
 
+pub type Command = move(right: i8, up: i8) | add(Kind) | turn | remove | grab_or_release
+
 pub type App {
   pub readonly routine: Routine,
   // Oldest first.
   pub readonly history: Deque<Snapshot> = Deque(),
+  pub readonly cursor: Cell = Cell { column: 57, row: 3 },
+  // Whether the prop under the cursor moves with it.
+  pub readonly is_carrying: Bool = false,
+  // Why the last command did nothing.
+  pub readonly refusal: Refusal? = none,
 }
 
 pub fn App.new() -> App { App { routine: Routine.new(Rig.new(), Scene.opening()) } }
@@ -24,4 +32,56 @@ pub fn App.tick(edit self) {
   feat = @routine.tick()
   @history.push_back(Snapshot { scene: @routine.scene, feat })
   if @history.size > history_ticks { @history.pop_front() }
+}
+
+pub fn App.selected(self) -> Prop? { @routine.rig.prop_at(@cursor) }
+
+pub fn App.obey(edit self, command: Command) {
+  @refusal = none
+  @attempt(command) catch refusal { @refusal = refusal }
+}
+
+fn App.attempt(edit self, command: Command) {
+  // An edit that's refused changes nothing.
+  claim if fails { identical(self, old self) }
+
+  match command {
+    :move(right, up) => @move_cursor(right, up)
+    :add(kind) => @change_rig(@routine.rig.adding(Prop { kind, cell: @cursor }))
+    :turn => {
+      prop = @selected() else fail Refusal.nothing_there
+      @change_rig(@routine.rig.without(prop).adding(Prop { ..prop, kind: prop.kind.turned() }))
+    }
+    :remove => {
+      prop = @selected() else fail Refusal.nothing_there
+      @change_rig(@routine.rig.without(prop))
+      @is_carrying = false
+    }
+    :grab_or_release => {
+      prop = @selected() else fail Refusal.nothing_there
+      @cursor = prop.cell
+      @is_carrying = not @is_carrying
+    }
+  }
+}
+
+// The cursor stops at the edges of the ring.
+fn App.move_cursor(edit self, right: i8, up: i8) {
+  cell = Cell {
+    column: (@cursor.column + right).clamp(0, ring.columns - 1),
+    row: (@cursor.row + up).clamp(0, ring.rows - 1),
+  }
+
+  if @is_carrying {
+    prop = @selected() else panic("a carried prop is under the cursor")
+    @change_rig(@routine.rig.without(prop).adding(Prop { ..prop, cell }))
+  }
+
+  @cursor = cell
+}
+
+// The act goes on from where it is, but what it did on the old rig is no evidence of a loop.
+fn App.change_rig(edit self, take rig: Rig) {
+  scene = @routine.scene.on_new_rig(rig)
+  @routine = Routine.new(rig, scene)
 }

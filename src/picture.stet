@@ -1,7 +1,7 @@
 // Draws the whole ring, from back to front.
 import extra/tui { Frame }
 import ./app { App, Snapshot }
-import ./drawing { Stage }
+import ./drawing { Ink, Stage }
 import ./figures
 import ./ring
 import ./scenery
@@ -19,6 +19,7 @@ pub fn draw(state: App) -> Frame {
   scenery.draw_seesaw(edit stage, scene.low_end())
   for prop in state.routine.rig.props { scenery.draw_prop(edit stage, prop, scene.phase) }
   figures.draw_troupe(edit stage, scene)
+  draw_cursor(edit stage, state)
   stage.frame
 }
 
@@ -39,4 +40,14 @@ fn draw_misses(edit stage: Stage, history: Deque<Snapshot>) {
       if activity is :in_net(x, _) { stage.write(x / ring.cell_width, ring.net_row, "●", :red) }
     }
   }
+}
+
+fn draw_cursor(edit stage: Stage, state: App) {
+  ink: Ink = if state.is_carrying { :gold } else { :white }
+  if state.selected() is some(prop) {
+    stage.write(prop.area().left - 1, prop.cell.row, "[", ink)
+    stage.write(prop.area().right + 1, prop.cell.row, "]", ink)
+  }
+
+  stage.write(state.cursor.column, state.cursor.row, "╋", ink)
 }

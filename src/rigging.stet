@@ -17,7 +17,18 @@ pub type Kind =
 
 pub data Prop { kind: Kind, cell: Cell }
 
-pub type Refusal = outside_ring | no_room | nothing_there
+pub type Refusal = outside_ring | no_room | nothing_there | cannot_turn
+
+// The next way to set a prop. A hoop goes through eight settings in its half turn.
+pub fn Kind.turned(self) -> Kind {
+  match self {
+    :platform => fail Refusal.cannot_turn
+    :trampoline(:level) => :trampoline(:rightward)
+    :trampoline(:rightward) => :trampoline(:leftward)
+    :trampoline(:leftward) => :trampoline(:level)
+    :hoop(lead) => :hoop((lead + hoop_period / 8) % hoop_period)
+  }
+}
 
 // The top of the ladder is a platform like any other, but it can't be moved.
 pub const ladder_perch = Prop { kind: :platform, cell: ring.ladder_top }
@@ -62,6 +73,10 @@ pub fn Rig.new() -> Rig { Rig {} }
 fn hits_fixture(prop: Prop) -> Bool { fixtures.any(fixture => prop.area().overlaps(fixture)) }
 
 pub fn Rig.prop_at(self, cell: Cell) -> Prop? { @props.first_where(prop => prop.area().has(cell)) }
+
+pub fn Rig.has_platform(self, cell: Cell) -> Bool {
+  cell == ring.ladder_top or @props.has(Prop { kind: :platform, cell })
+}
 
 // Edits return a new rig, so one that's refused partway leaves the old rig as it was.
 pub fn Rig.adding(self, prop: Prop) -> Rig {

@@ -1,3 +1,5 @@
+import ./helpers { hoop, platform, trampoline }
+
 // Runs the view with no terminal.
 type Player { state: App, session: ui.Session, screen: Text = "" }
 
@@ -29,4 +31,12 @@ test "the act runs by itself, and a miss leaves a mark on the net" {
   expect not player.screen.contains("●")
   player.watch(160)
   expect player.screen.contains("╳●╳")
+}
+
+test "keys move the cursor and place props" {
+  var player = Player.new()
+  player.press("pKtr\x1b[A\x1b[DKomlm")
+  expect player.state.routine.rig.props
+    == [platform(57, 3), trampoline(57, 7, :rightward), hoop(57, 12)]
+  expect player.screen.contains("╞═»»»═╡")
 }

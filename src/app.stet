@@ -3,7 +3,7 @@ import ./act { Scene }
 import ./applause { Feat }
 import ./rigging { Kind, Prop, Refusal, Rig }
 import ./ring { Cell }
-import ./routine { Routine }
+import ./routine { Routine, Tally }
 
 pub const ticks_per_second = 25
 
@@ -19,6 +19,10 @@ pub type App {
   pub readonly routine: Routine,
   // Oldest first.
   pub readonly history: Deque<Snapshot> = Deque(),
+  // Since the program started.
+  pub readonly applause: Int = 0,
+  // Of all the endless routines so far.
+  pub readonly best_rating: Int? = none,
   pub readonly cursor: Cell = Cell { column: 57, row: 3 },
   // Whether the prop under the cursor moves with it.
   pub readonly is_carrying: Bool = false,
@@ -32,6 +36,24 @@ pub fn App.tick(edit self) {
   feat = @routine.tick()
   @history.push_back(Snapshot { scene: @routine.scene, feat })
   if @history.size > history_ticks { @history.pop_front() }
+
+  @applause += feat.points()
+  if @routine.lap is some(lap) and lap.verdict() == :endless {
+    @best_rating = max(rating(lap), @best_rating else 0)
+  }
+}
+
+// A lap's applause, in points a second.
+pub fn rating(lap: Tally) -> Int { lap.applause * ticks_per_second / lap.ticks }
+
+// In points a second, over the last two seconds.
+pub fn App.recent_applause(self) -> Int {
+  var points = 0
+  for index in max(@history.size - 2 * ticks_per_second, 0)..@history.size {
+    points += @history[index].feat.points()
+  }
+
+  points / 2
 }
 
 pub fn App.selected(self) -> Prop? { @routine.rig.prop_at(@cursor) }

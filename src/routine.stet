@@ -52,7 +52,7 @@ pub type Routine {
   pub readonly scene: Scene,
   // One lap of the loop, once the act has come back to an earlier scene.
   pub readonly lap: Tally? = none,
-  tally: Tally = Tally {},
+  pub readonly tally: Tally = Tally {},
   // The tally at each earlier scene. A loop has to bring the hoops back around, so it's enough to
   // keep the scenes whose phase is 0.
   seen: Map<Scene, Tally> = Map(),

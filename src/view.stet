@@ -1,8 +1,13 @@
 // What the screen shows, and what each key does.
 import extra/term_ui as ui
-import extra/tui { Key }
+import extra/tui { Frame, Key, Style }
 import ./app { App, Command }
+import ./drawing { Ink }
 import ./picture
+import ./ring { Cell }
+import ./scoreboard
+
+const key_line = "←↑↓→  p platform  t trampoline  o hoop  m move  x remove  q quit"
 
 const editing_keys: List<(Key, Command)> = [
   (:left, :move(-1, 0)),
@@ -32,5 +37,34 @@ pub fn show(edit state: App) {
   }
 
   if ui.is_pressed(:char('q')) { ui.quit() }
-  ui.canvas((edit frame) => frame.put_frame(0, 1, picture.draw(state)))
+  ui.canvas((edit frame) => place(edit frame, draw_page(state), state.cursor))
+}
+
+fn draw_page(state: App) -> Frame {
+  var page = Frame.new((ring.columns, ring.rows + 5))
+  scoreboard.draw_header(edit page, 0, state)
+  page.put_frame(0, 1, picture.draw(state))
+  scoreboard.draw_crowd(edit page, ring.rows + 1, state)
+  scoreboard.draw_verdict(edit page, ring.rows + 2, state)
+  scoreboard.draw_hint(edit page, ring.rows + 3, state)
+  scoreboard.put_line(edit page, ring.rows + 4, key_line, Ink.rope.on(:night))
+  page
+}
+
+// Centers the page in a large terminal. In a small one, it scrolls to follow the cursor.
+fn place(edit frame: Frame, page: Frame, cursor: Cell) {
+  left = offset(frame.columns, page.columns, cursor.column)
+  top = offset(frame.rows, page.rows, ring.rows - cursor.row)
+  for row in 0..frame.rows {
+    frame.put(0, row, " ".repeat(frame.columns), Ink.white.on(:night))
+  }
+
+  for row, runs in page.runs() {
+    frame.put(left, top + row, "", Style {})
+    for run in runs { frame.append(run.text, run.style) }
+  }
+}
+
+fn offset(room: Int, needed: Int, focus: Int) -> Int {
+  if room >= needed { (room - needed) / 2 } else { (room / 2 - focus).clamp(room - needed, 0) }
 }

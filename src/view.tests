@@ -40,3 +40,36 @@ test "keys move the cursor and place props" {
     == [platform(57, 3), trampoline(57, 7, :rightward), hoop(57, 12)]
   expect player.screen.contains("╞═»»»═╡")
 }
+
+test "the scoreboard counts applause and falls, and the crowd reacts" {
+  var player = Player.new()
+  expect player.screen.contains("Applause 0 ▯▯▯▯▯▯▯▯▯▯") and player.screen.contains(".o. .o.")
+  player.watch(24)
+  expect player.screen.contains("Applause 20 ▮▯▯▯▯▯▯▯▯▯")
+  player.watch(96)
+  expect player.screen.contains("No repeat yet: 1 fall in 4.8s")
+    and player.screen.contains("<o> <o>")
+}
+
+test "an endless routine is announced until the next edit, and its rating is kept" {
+  var player = Player.new()
+  player.press("pHHHHhhp")
+  player.watch(527)
+  expect not player.screen.contains("ENDLESS")
+  player.watch(1)
+  expect player.screen.contains("ENDLESS ★  13.4s a lap, 0 hoops, 147 applause/s, never touches")
+  player.press("x")
+  expect not player.screen.contains("ENDLESS") and player.screen.contains("Best 147/s")
+}
+
+test "a refusal is explained" {
+  var player = Player.new()
+  player.press("pp")
+  expect player.screen.contains("There's no room for it there.")
+}
+
+test "the cursor stays in sight on a terminal of any size" {
+  var player = Player.new(each((1, 1), (30, 8), (80, 24), (200, 60)))
+  player.press(each("", "HHHHHHHHHKKKKK", "LLLLJJ"))
+  expect player.screen.contains("╋")
+}

@@ -15,6 +15,12 @@ pub data Snapshot { scene: Scene, feat: Feat }
 
 pub type Command = move(right: i8, up: i8) | add(Kind) | turn | remove | grab_or_release
 
+pub table Pace | ticks_per_frame: Int {
+  paused       | 0
+  normal       | 1
+  fast         | 12
+}
+
 pub type App {
   pub readonly routine: Routine,
   // Oldest first.
@@ -28,11 +34,26 @@ pub type App {
   pub readonly is_carrying: Bool = false,
   // Why the last command did nothing.
   pub readonly refusal: Refusal? = none,
+  pub readonly pace: Pace = :normal,
+  pub is_showing_help: Bool = false,
 }
 
 pub fn App.new() -> App { App { routine: Routine.new(Rig.new(), Scene.opening()) } }
 
-pub fn App.tick(edit self) {
+pub fn App.toggle_pace(edit self, pace: Pace) {
+  @pace = if @pace == pace { :normal } else { pace }
+}
+
+pub fn App.run_frame(edit self) {
+  for _ in 0..@pace.ticks_per_frame { @tick() }
+}
+
+pub fn App.single_step(edit self) {
+  @pace = :paused
+  @tick()
+}
+
+fn App.tick(edit self) {
   feat = @routine.tick()
   @history.push_back(Snapshot { scene: @routine.scene, feat })
   if @history.size > history_ticks { @history.pop_front() }

@@ -20,6 +20,15 @@ pub fn draw(state: App) -> Frame {
   for prop in state.routine.rig.props { scenery.draw_prop(edit stage, prop, scene.phase) }
   figures.draw_troupe(edit stage, scene)
   draw_cursor(edit stage, state)
+  if state.pace is not :normal {
+    stage.write_centered(
+      ring.columns / 2,
+      ring.rows - 1,
+      " {state.pace.name.upper_ascii()} ",
+      :gold,
+    )
+  }
+
   stage.frame
 }
 

@@ -7,7 +7,23 @@ import ./picture
 import ./ring { Cell }
 import ./scoreboard
 
-const key_line = "←↑↓→  p platform  t trampoline  o hoop  m move  x remove  q quit"
+const key_line = "←↑↓→ p platform  t trampoline  o hoop  m move  x remove  f fast  ? help  q quit"
+
+const help = """
+  A landing on the seesaw throws whoever is on its other end.
+  Catch every throw. When everyone and everything comes back to
+  the same state without a fall, your routine is endless.
+  Then add hoops, and keep more bodies aloft, for more applause.
+
+  arrows, hjkl  move the cursor      HJKL   move it further
+  p             add a platform       m      pick up or let go
+  t             add a trampoline     r      aim or retime a prop
+  o             add a hoop           x      remove a prop
+  space         pause                .      step by one tick
+  f             fast forward         q      quit
+
+  Press ? or Esc to go back to the ring.
+  """
 
 const editing_keys: List<(Key, Command)> = [
   (:left, :move(-1, 0)),
@@ -31,13 +47,26 @@ const editing_keys: List<(Key, Command)> = [
 ]
 
 pub fn show(edit state: App) {
-  if ui.every("tick", 1s / app.ticks_per_second) { state.tick() }
+  if ui.every("tick", 1s / app.ticks_per_second) { state.run_frame() }
   for (key, command) in editing_keys {
     if ui.is_pressed(key) { state.obey(command) }
   }
 
+  if ui.is_pressed(:char(' ')) { state.toggle_pace(:paused) }
+  if ui.is_pressed(:char('f')) { state.toggle_pace(:fast) }
+  if ui.is_pressed(:char('.')) { state.single_step() }
+  if ui.is_pressed(:char('?')) { state.is_showing_help = true }
   if ui.is_pressed(:char('q')) { ui.quit() }
   ui.canvas((edit frame) => place(edit frame, draw_page(state), state.cursor))
+  if state.is_showing_help { show_help(edit state) }
+}
+
+fn show_help(edit state: App) {
+  ui.dialog("help", "The Perpetual Tumbling Act", width: :fixed(70), () => {
+    for line in help.lines() { ui.label(line) }
+    if ui.is_pressed(:char('?')) or ui.is_pressed(:escape) { state.is_showing_help = false }
+    if ui.is_pressed(:char('q')) { ui.quit() }
+  })
 }
 
 fn draw_page(state: App) -> Frame {

@@ -73,3 +73,21 @@ test "the cursor stays in sight on a terminal of any size" {
   player.press(each("", "HHHHHHHHHKKKKK", "LLLLJJ"))
   expect player.screen.contains("╋")
 }
+
+test "the act can be paused, stepped and sped up" {
+  (keys, ticks) = each(("", 2), (" ", 0), ("  ", 2), ("...", 3), ("f", 24), ("ff", 2), ("f ", 0))
+  var player = Player.new()
+  player.press(keys)
+  player.watch(2)
+  expect player.state.routine.tally.ticks == ticks
+  expect player.screen.contains("FAST") == (keys == "f")
+}
+
+test "help opens and closes, and no prop is placed behind it" {
+  var player = Player.new()
+  player.press("?p")
+  expect player.screen.contains("aim or retime a prop")
+    and player.state.routine.rig.props.is_empty()
+  player.press(each("?", "\x1b"))
+  expect not player.screen.contains("aim or retime a prop")
+}

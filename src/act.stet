@@ -6,6 +6,7 @@ import ./leap { Opening, Stance }
 import ./motion { Body }
 import ./rigging { Phase, Rig }
 import ./ring { Cell, Point, X }
+import ./rules
 import ./seesaw { End }
 import ./troupe { Activity, Launch, Tumbler }
 
@@ -46,6 +47,20 @@ pub fn Scene.on_new_rig(self, rig: Rig) -> Scene {
 
 // Everyone acts on the same old scene, so their order doesn't matter.
 pub fn Scene.next(self, rig: Rig) -> Scene {
+  claim every tumbler: Tumbler {
+    rules.jumps_only_safely(rig, result.phase, @activity(tumbler), result.activity(tumbler))
+  }
+
+  claim every tumbler: Tumbler {
+    every ticks: Int { rules.flies_as_predicted(rig, self, result, tumbler, ticks) }
+  }
+
+  claim every tumbler: Tumbler {
+    rules.misses_into_net(rig, @phase, @activity(tumbler), result.activity(tumbler))
+  }
+
+  claim every tumbler: Tumbler { rules.is_thrown_by_landings(self, result, tumbler) }
+
   activities = arrays.map(Tumbler.all, tumbler => @next_activity(rig, tumbler))
   Scene { phase: hoops.turned(@phase), activities }
 }

@@ -21,6 +21,24 @@ pub data Move { body: Body, hoops: Size = 0, is_bounce: Bool = false, ending: En
 
 // Moves a body on by a tick. `phase` is where the hoops are at the start of that tick.
 pub fn fly(rig: Rig, phase: Phase, body: Body) -> Move {
+  // Clipping any hoop is a miss.
+  claim every prop in rig.props {
+    if hoops.passage(prop, phase, body, result.body) is :clipped { result.ending == :miss }
+  }
+
+  // A landing is on top of something that's really there.
+  claim if result.ending is some(:platform(cell)) {
+    rig.has_platform(cell) and stands_on(cell, rigging.reach(:platform), result.body.at)
+  }
+
+  claim if result.ending is some(:seesaw(_, _)) {
+    stands_on(ring.seesaw_pivot, ring.seesaw_reach, result.body.at)
+  }
+
+  // Nobody gets below the net, and reaching it is a miss.
+  claim result.body.at.y >= ring.net_height
+  claim if result.body.at.y == ring.net_height { result.ending == :miss }
+
   move = move_ignoring_hoops(rig, body)
   if rig.props.any(prop => hoops.passage(prop, phase, body, move.body) is :clipped) {
     return Move { body: move.body, ending: :miss }
@@ -28,6 +46,10 @@ pub fn fly(rig: Rig, phase: Phase, body: Body) -> Move {
 
   cleared = rig.props.count(prop => hoops.passage(prop, phase, body, move.body) is :cleared)
   Move { ..move, hoops: cleared }
+}
+
+spec fn stands_on(cell: Cell, reach: Int, feet: Point) -> Bool {
+  feet.y == cell.top() and cell.column - reach <= feet.x / ring.cell_width <= cell.column + reach
 }
 
 fn move_ignoring_hoops(rig: Rig, body: Body) -> Move {
@@ -78,13 +100,31 @@ fn bounced(body: Body, speed: Speed, tilt: Tilt) -> Body {
   Body { at: body.at, vx, vy: max(speed, softest_bounce) }
 }
 
+// Whether a flight reaches a platform or the seesaw within this many ticks, with no miss on the
+// way.
+pub spec fn ends_safely(rig: Rig, phase: Phase, body: Body, ticks: Int) -> Bool {
+  if ticks <= 0 { return false }
+  move = known_move(rig, phase, body) else return false
+  ending = move.ending else return ends_safely(rig, hoops.turned(phase), move.body, ticks - 1)
+  ending is not :miss
+}
+
+// To a proof, this is none if `fly` panics.
+pub fn known_move(rig: Rig, phase: Phase, body: Body) -> Move? { fly(rig, phase, body) }
+
 // The rest of a flight, which ends on its last tick.
 pub data Arc { ending: Ending, ticks: Int, hoops: Int, bounces: Int }
 
 // Returns none if the body would still be in the air after `foresight` ticks.
 pub fn predict(rig: Rig, phase: Phase, body: Body) -> Arc? {
+  claim (result is some(arc) and arc.ending is not :miss)
+    == ends_safely(rig, phase, body, foresight)
+
   var flier = body, now = phase, cleared = 0, bounces = 0
   for tick in 0..foresight {
+    invariant ends_safely(rig, phase, body, foresight)
+      == ends_safely(rig, now, flier, foresight - tick)
+
     move = fly(rig, now, flier)
     cleared += move.hoops
     if move.is_bounce { bounces += 1 }

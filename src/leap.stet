@@ -30,6 +30,10 @@ pub fn mark(perch: Cell) -> Point { Point { x: perch.middle_x(), y: perch.top() 
 
 // Returns the takeoff, or none to wait for another cue.
 pub fn choose(rig: Rig, phase: Phase, stance: Stance, opening: Opening) -> Body? {
+  claim if result is some(takeoff) {
+    takeoff.at == mark(stance.perch) and flight.ends_safely(rig, phase, takeoff, flight.foresight)
+  }
+
   useful = safe_leaps(rig, phase, stance.perch).filter(leap => suits(opening, leap.arc))
   best = try useful.max_by(leap => (appeal(stance, leap.arc), neatness(leap.arc)))
   is_worth_waiting = stance.cues_waited < patience and can_beat(rig, phase, stance, best.arc)
@@ -39,6 +43,11 @@ pub fn choose(rig: Rig, phase: Phase, stance: Stance, opening: Opening) -> Body?
 data Leap { takeoff: Body, arc: Arc }
 
 fn safe_leaps(rig: Rig, phase: Phase, perch: Cell) -> List<Leap> {
+  claim every leap in result {
+    leap.takeoff.at == mark(perch)
+      and flight.ends_safely(rig, phase, leap.takeoff, flight.foresight)
+  }
+
   var leaps = List<Leap>()
   for vy in springs {
     for vx in -strongest_run..=strongest_run {

@@ -9,7 +9,7 @@ pub data Tally {
   ticks: Int = 0,
   applause: Int = 0,
   hoops: Int = 0,
-  falls: Int = 0,
+  falls: Size = 0,
   ticks_on_floor: Int = 0,
 }
 
@@ -57,6 +57,51 @@ pub type Routine {
   // keep the scenes whose phase is 0.
   seen: Map<Scene, Tally> = Map(),
 }
+  claim every earlier, then in @seen { leads_to(@rig, earlier, then, @scene, @tally) }
+  // Once there's a lap, every scene from then on comes back exactly, a lap later.
+  claim if @lap is some(lap) { lap.ticks > 0 and later(@rig, @scene, lap.ticks) == @scene }
+  // If that lap had no falls, then the next has none either.
+  claim if @lap is some(lap) and lap.falls == 0 { stays_out_of_net(@rig, @scene, lap.ticks) }
+
+// The scene after this many ticks, or none if one of them panics.
+spec fn later(rig: Rig, scene: Scene, ticks: Int) -> Scene? {
+  if ticks <= 0 { scene } else { known_next(rig, try later(rig, scene, ticks - 1)) }
+}
+
+fn known_next(rig: Rig, scene: Scene) -> Scene? { scene.next(rig) }
+
+spec fn stays_out_of_net(rig: Rig, scene: Scene, ticks: Int) -> Bool {
+  every tick in 0..ticks {
+    later(rig, scene, tick) is some(then) and falls_in(then) == 0
+  }
+}
+
+// Whether the tallies at two scenes tell the truth about the stretch between them.
+spec fn leads_to(rig: Rig, earlier: Scene, then: Tally, scene: Scene, now: Tally) -> Bool {
+  ticks = now.ticks - then.ticks
+  ticks > 0
+    and later(rig, earlier, ticks) == scene
+    and then.falls <= now.falls
+    and (then.falls < now.falls or stays_out_of_net(rig, earlier, ticks))
+}
+
+proof fn starting_a_tick_later(rig: Rig, scene: Scene, next: Scene, ticks: Int) {
+  require known_next(rig, scene) == next, ticks >= 0
+
+  claim later(rig, next, ticks) == later(rig, scene, ticks + 1)
+}
+
+// However long the player watches an endless routine, it keeps repeating, and nobody falls.
+pub proof fn endless_is_forever(routine: Routine, lap: Tally, ticks: Int) {
+  require routine.lap == lap, lap.verdict() == :endless, ticks >= 0
+
+  claim later(routine.rig, routine.scene, ticks + lap.ticks)
+    == later(routine.rig, routine.scene, ticks)
+  claim later(routine.rig, routine.scene, ticks) is some(then) and falls_in(then) == 0
+
+  if ticks > 0 { endless_is_forever(routine, lap, ticks - 1) }
+  if ticks >= lap.ticks { endless_is_forever(routine, lap, ticks - lap.ticks) }
+}
 
 pub fn Routine.new(take rig: Rig, scene: Scene) -> Routine { Routine { rig, scene } }
 
@@ -65,6 +110,14 @@ pub fn Routine.tick(edit self) -> Feat {
   if @lap is none and @scene.phase == 0 { @seen[@scene] = @tally }
   @tally = @tally.after(@scene, feat)
   @scene = @scene.next(@rig)
+  prove every ticks: Int {
+    if ticks >= 0 {
+      later(@rig, @scene, ticks) == later(@rig, old @scene, ticks + 1)
+    }
+  } by {
+    starting_a_tick_later(@rig, old @scene, @scene, ticks)
+  }
+
   if @lap is none and @seen.get(@scene) is some(earlier) { @lap = @tally.since(earlier) }
 
   feat

@@ -91,3 +91,27 @@ test "help opens and closes, and no prop is placed behind it" {
   player.press(each("?", "\x1b"))
   expect not player.screen.contains("aim or retime a prop")
 }
+
+test "the act in README.md is endless, however slowly it's typed" {
+  frames_per_key = each(0, 5, 19)
+  var player = Player.new()
+  for key in "pHHHHpKklof".chars {
+    player.watch(frames_per_key)
+    player.press("{key}")
+  }
+
+  player.watch(200)
+  expect player.screen.contains("ENDLESS")
+  expect player.state.routine.lap is some(lap) and lap.hoops > 0
+}
+
+test "no sequence of keys breaks the screen" (choices: List<u8>) {
+  var player = Player.new()
+  for choice in choices.first_items(40) {
+    events = player.session.active_events()
+    player.session.send_event(events[choice % events.size])
+    player.watch(1)
+    if player.session.has_quit() { return }
+    expect player.screen.contains("Applause") and player.screen.contains("q quit")
+  }
+}

@@ -1,6 +1,4 @@
 // Types into the built program, PROGRAM, on a terminal of its own, and checks what it draws.
-//
-// Keep this to starting, a key or two and quitting. Test whole screens with a ui.Session.
 import exec
 import net
 import settings
@@ -9,7 +7,10 @@ import extra/tui
 
 // Plays the program's output on `screen`, which is a terminal emulator, until that shows `text`.
 fn wait_for(terminal: net.Conn, edit screen: tui.Pane, text: Str) {
+  // The act never stops drawing, so a limit on each read isn't enough.
+  start = Clock.monotonic()
   while not screen.frame(0).text().contains(text) {
+    if Clock.monotonic() - start > 45s { panic("it still hasn't shown {text}") }
     output = tasks.limit_waits(10s, () => terminal.next()) catch _ { none }
     _ = screen.push(output else panic("it didn't show {text}, but {screen.frame(0).text()}"))
   }
@@ -30,7 +31,18 @@ fn main() {
   terminal = Exec.stream(child, :input) else panic("it has no terminal")
   var screen = tui.Pane.new(80, 24, 0)
   wait_for(terminal, edit screen, "╟─╢")
-  wait_for(terminal, edit screen, "●")
+
+  // The act from README.md.
+  terminal.add("pHHHHpKklof".bytes)
+  wait_for(terminal, edit screen, "ENDLESS")
+
+  // The heaviest act: a hoop everywhere that one fits, still in fast forward.
+  terminal.add("JJ".bytes)
+  for _ in 0..17 { terminal.add("{"H".repeat(10)}{"ol".repeat(80)}k".bytes) }
+  terminal.add("x".bytes)
+  wait_for(terminal, edit screen, "None of your props")
+  terminal.add(" ".bytes)
+  wait_for(terminal, edit screen, "PAUSED")
   terminal.add("q".bytes)
 
   // Read to the end, since it can't end while the terminal's buffer is full.

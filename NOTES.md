@@ -17,3 +17,22 @@
 4. A landing on one end of the seesaw throws whoever stands on the other, and nothing else does.
 5. More hoops cleared, or more bodies aloft, always earns more applause.
 6. Props never overlap, and an edit that's refused changes nothing.
+
+## Other rules that a player would notice
+- A tumbler jumps only on a cue, about twice a second, and from the middle of a platform.
+- A tumbler prefers the arc with the most hoops, and waits up to eight cues for it. One who reached a
+  platform by their own leap prefers the seesaw.
+- Nobody jumps for the seesaw unless they expect a rider on its other end. Riders who end up on one
+  end form a tower, and share the next throw's energy.
+- A tumbler with no leap after eight cues slides down a rope and walks to the ladder. On the ladder
+  they keep waiting, which can stall the act.
+- Platforms, the ladder's top and the seesaw are safe. A trampoline is safe only if the bounce ends on
+  one of those, within 12 seconds of the takeoff.
+- A throw isn't a choice. It always goes outward, and may clip a hoop or miss.
+- A hoop is open to a path that's at least 45 degrees off its plane.
+- Tumblers pass each other in the air, and pass surfaces on the way up. One who clips a hoop, hits
+  the side of the tent or has their platform moved drops straight into the net, past any props.
+- Any edit withdraws the verdict. The act goes on from where it was, so the same props can settle
+  into different loops.
+- An endless routine needn't use every tumbler or the seesaw. It just earns less.
+- The ladder and the seesaw can't be moved, and nothing is saved when the program ends.

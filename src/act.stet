@@ -1,5 +1,4 @@
 // The state of the whole act, and how it moves on by one tick.
-import arrays
 import ./flight
 import ./hoops
 import ./leap { Opening, Stance }
@@ -35,12 +34,12 @@ pub fn Scene.activity(self, tumbler: Tumbler) -> Activity { @activities[Int(tumb
 
 // The scene after the rig has been edited. Anyone whose platform has gone drops into the net.
 pub fn Scene.on_new_rig(self, rig: Rig) -> Scene {
-  activities = arrays.map(@activities, activity => match activity {
-    :heading(_, stance) | :waiting(stance) if not rig.has_platform(stance.perch) => {
-      Activity.falling(Body { at: activity.position(), vx: 0, vy: 0 })
+  var activities = @activities
+  for edit activity in activities {
+    if activity is :heading(_, stance) | :waiting(stance) and not rig.has_platform(stance.perch) {
+      activity = :falling(Body { at: activity.position(), vx: 0, vy: 0 })
     }
-    else => activity
-  })
+  }
 
   Scene { phase: @phase, activities }
 }
@@ -61,7 +60,8 @@ pub fn Scene.next(self, rig: Rig) -> Scene {
 
   claim every tumbler: Tumbler { rules.is_thrown_by_landings(self, result, tumbler) }
 
-  activities = arrays.map(Tumbler.all, tumbler => @next_activity(rig, tumbler))
+  var activities = @activities
+  for index, tumbler in Tumbler.all { activities[index] = @next_activity(rig, tumbler) }
   Scene { phase: hoops.turned(@phase), activities }
 }
 

@@ -80,6 +80,8 @@ pub fn App.recent_applause(self) -> Int {
 pub fn App.selected(self) -> Prop? { @routine.rig.prop_at(@cursor) }
 
 pub fn App.obey(edit self, command: Command) {
+  claim if @refusal is not none { identical(@routine, old @routine) }
+
   @refusal = none
   @attempt(command) catch refusal { @refusal = refusal }
 }

@@ -4,9 +4,9 @@ import ./hoops
 import ./leap { Opening, Stance }
 import ./motion { Body }
 import ./rigging { Phase, Rig }
-import ./ring { Cell, Point, X }
+import ./ring { Perch, Point, X }
 import ./rules
-import ./seesaw { End }
+import ./seesaw { End, Energy }
 import ./troupe { Activity, Launch, Tumbler }
 
 // In units a tick.
@@ -46,6 +46,9 @@ pub fn Scene.on_new_rig(self, rig: Rig) -> Scene {
 
 // Everyone acts on the same old scene, so their order doesn't matter.
 pub fn Scene.next(self, rig: Rig) -> Scene {
+  claim never panics
+  claim terminates
+
   claim every tumbler: Tumbler {
     rules.jumps_only_safely(rig, result.phase, @activity(tumbler), result.activity(tumbler))
   }
@@ -104,13 +107,13 @@ fn approach(at: Point, stance: Stance) -> Activity {
 
 fn toward(from: Int, to: Int, speed: Int) -> Int { to.clamp(from - speed, from + speed) }
 
-fn distance_to_mark(at: Point, perch: Cell) -> Int {
+fn distance_to_mark(at: Point, perch: Perch) -> Int {
   mark = leap.mark(perch)
   (at.x - mark.x).abs() + (at.y - mark.y).abs()
 }
 
 // Ties go by the order of the troupe, so the head of a queue is never held up.
-fn Scene.is_held_up(self, tumbler: Tumbler, at: Point, perch: Cell) -> Bool {
+fn Scene.is_held_up(self, tumbler: Tumbler, at: Point, perch: Perch) -> Bool {
   own = distance_to_mark(at, perch)
   Tumbler.all.any(other => {
     theirs = match @activity(other) {
@@ -188,7 +191,7 @@ fn Scene.ride(self, rig: Rig, tumbler: Tumbler, end: End) -> Activity {
 }
 
 // Returns none unless this tumbler lands on this end during the tick.
-fn Scene.impact(self, rig: Rig, lander: Tumbler, end: End) -> Size? {
+fn Scene.impact(self, rig: Rig, lander: Tumbler, end: End) -> Energy? {
   :flying(body, _) = @activity(lander) else return none
   some(:seesaw(struck, speed)) = flight.fly(rig, @phase, body).ending else return none
   if struck == end { seesaw.impact(lander.weight, speed) } else { none }

@@ -5,7 +5,7 @@
 import ./hoops
 import ./motion { Body, Speed }
 import ./rigging { Phase, Prop, Rig, Tilt }
-import ./ring { Cell, Point }
+import ./ring { Cell, Perch, Point }
 import ./seesaw { End }
 
 // How many ticks ahead a tumbler can see. Trampolines can keep a body up forever.
@@ -14,13 +14,15 @@ pub const foresight = 300
 const softest_bounce = 18
 const tilted_bounce_drift = 6
 
-pub type Ending = platform(Cell) | seesaw(End, Speed) | miss
+pub type Ending = platform(Perch) | seesaw(End, Speed) | miss
 
 // One tick of a flight. `hoops` counts those that the body cleared.
 pub data Move { body: Body, hoops: Size = 0, is_bounce: Bool = false, ending: Ending? = none }
 
 // Moves a body on by a tick. `phase` is where the hoops are at the start of that tick.
 pub fn fly(rig: Rig, phase: Phase, body: Body) -> Move {
+  claim never panics
+
   // Clipping any hoop is a miss.
   claim every prop in rig.props {
     if hoops.passage(prop, phase, body, result.body) is :clipped { result.ending == :miss }
@@ -84,9 +86,7 @@ fn comes_down_on(cell: Cell, reach: u8, from: Point, to: Point) -> Bool {
   to.y <= cell.top() < from.y and (to.x / ring.cell_width - cell.column).abs() <= reach
 }
 
-fn set_on(cell: Cell, body: Body) -> Body {
-  require cell.top() <= ring.roof
-
+fn set_on(cell: Perch, body: Body) -> Body {
   Body { ..body, at: Point { x: body.at.x, y: cell.top() } }
 }
 
@@ -104,16 +104,13 @@ fn bounced(body: Body, speed: Speed, tilt: Tilt) -> Body {
 // way.
 pub spec fn ends_safely(rig: Rig, phase: Phase, body: Body, ticks: Int) -> Bool {
   if ticks <= 0 { return false }
-  move = known_move(rig, phase, body) else return false
+  move = fly(rig, phase, body)
   ending = move.ending else return ends_safely(rig, hoops.turned(phase), move.body, ticks - 1)
   ending is not :miss
 }
 
-// To a proof, this is none if `fly` panics.
-pub fn known_move(rig: Rig, phase: Phase, body: Body) -> Move? { fly(rig, phase, body) }
-
 // The rest of a flight, which ends on its last tick.
-pub data Arc { ending: Ending, ticks: Int, hoops: Int, bounces: Int }
+pub data Arc { ending: Ending, ticks: Size, hoops: Size, bounces: Size }
 
 // Returns none if the body would still be in the air after `foresight` ticks.
 pub fn predict(rig: Rig, phase: Phase, body: Body) -> Arc? {
@@ -124,6 +121,7 @@ pub fn predict(rig: Rig, phase: Phase, body: Body) -> Arc? {
   for tick in 0..foresight {
     invariant ends_safely(rig, phase, body, foresight)
       == ends_safely(rig, now, flier, foresight - tick)
+    invariant 0 <= cleared <= tick * rigging.max_props
 
     move = fly(rig, now, flier)
     cleared += move.hoops

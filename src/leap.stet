@@ -2,7 +2,7 @@
 import ./flight { Arc }
 import ./motion { Body }
 import ./rigging { Phase, Rig, hoop_period }
-import ./ring { Cell, Point }
+import ./ring { Perch, Point }
 import ./seesaw { End }
 
 // A tumbler jumps only on a cue, which comes this many ticks after the last. Cues soak up small
@@ -20,13 +20,13 @@ const springs = [4, 8, 12, 16]
 
 pub type Cues = Int where 0 <= it <= patience
 
-pub data Stance { perch: Cell, came_by_leap: Bool = false, cues_waited: Cues = 0 }
+pub data Stance { perch: Perch, came_by_leap: Bool = false, cues_waited: Cues = 0 }
 
 // The end of the seesaw where a landing will throw someone, from `ready_in` ticks on.
 pub data Opening { end: End, ready_in: Int }
 
 // The spot in the middle of a platform that tumblers jump from.
-pub fn mark(perch: Cell) -> Point { Point { x: perch.middle_x(), y: perch.top() } }
+pub fn mark(perch: Perch) -> Point { Point { x: perch.middle_x(), y: perch.top() } }
 
 // Returns the takeoff, or none to wait for another cue.
 pub fn choose(rig: Rig, phase: Phase, stance: Stance, opening: Opening) -> Body? {
@@ -42,7 +42,7 @@ pub fn choose(rig: Rig, phase: Phase, stance: Stance, opening: Opening) -> Body?
 
 data Leap { takeoff: Body, arc: Arc }
 
-fn safe_leaps(rig: Rig, phase: Phase, perch: Cell) -> List<Leap> {
+fn safe_leaps(rig: Rig, phase: Phase, perch: Perch) -> List<Leap> {
   claim every leap in result {
     leap.takeoff.at == mark(perch)
       and flight.ends_safely(rig, phase, leap.takeoff, flight.foresight)
@@ -62,7 +62,7 @@ fn safe_leaps(rig: Rig, phase: Phase, perch: Cell) -> List<Leap> {
   leaps
 }
 
-fn is_hop_on_the_spot(perch: Cell, arc: Arc) -> Bool {
+fn is_hop_on_the_spot(perch: Perch, arc: Arc) -> Bool {
   arc.ending == :platform(perch) and arc.hoops == 0 and arc.bounces == 0
 }
 

@@ -61,12 +61,16 @@ pub fn Prop.area(self) -> Area {
   }
 }
 
+// No two props share a cell.
+pub const max_props = ring.columns * ring.rows
+
 pub type Rig { pub readonly props: List<Prop> = [] }
   // Every prop hangs above the net, clear of the ladder, the seesaw and every other prop.
   claim every prop in @props { airspace.encloses(prop.area()) and not hits_fixture(prop) }
   claim every i in 0..@props.size {
     every j in 0..i { not @props[i].area().overlaps(@props[j].area()) }
   }
+  claim @props.size <= max_props
 
 pub fn Rig.new() -> Rig { Rig {} }
 
@@ -87,6 +91,7 @@ pub fn Rig.adding(self, prop: Prop) -> Rig {
     fail Refusal.no_room
   }
 
+  proof one_prop_to_a_cell(@props + [prop])
   Rig { props: @props + [prop] }
 }
 
@@ -95,4 +100,14 @@ pub fn Rig.without(self, prop: Prop) -> Rig {
   var props = @props
   _ = props.remove(index)
   Rig { props }
+}
+
+proof fn one_prop_to_a_cell(props: [Prop]) {
+  require every i in 0..props.size {
+    every j in 0..i { not props[i].area().overlaps(props[j].area()) }
+  }
+
+  claim props.size <= max_props
+
+  pigeonhole_in_range(props, prop => prop.cell.row * ring.columns + prop.cell.column, 0, max_props)
 }

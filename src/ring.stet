@@ -27,6 +27,9 @@ pub type Column = Int where 0 <= it < columns
 pub type Row = Int where 0 <= it < rows
 pub data Cell { column: Column, row: Row }
 
+// A cell that's low enough to stand on.
+pub type Perch = Cell where (it.row + 1) * cell_height <= roof
+
 pub type X = Int where 0 <= it < width
 pub type Y = Int where 0 <= it <= roof
 

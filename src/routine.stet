@@ -63,17 +63,13 @@ pub type Routine {
   // If that lap had no falls, then the next has none either.
   claim if @lap is some(lap) and lap.falls == 0 { stays_out_of_net(@rig, @scene, lap.ticks) }
 
-// The scene after this many ticks, or none if one of them panics.
-spec fn later(rig: Rig, scene: Scene, ticks: Int) -> Scene? {
-  if ticks <= 0 { scene } else { known_next(rig, try later(rig, scene, ticks - 1)) }
+// The scene after this many ticks.
+spec fn later(rig: Rig, scene: Scene, ticks: Int) -> Scene {
+  if ticks <= 0 { scene } else { later(rig, scene, ticks - 1).next(rig) }
 }
 
-fn known_next(rig: Rig, scene: Scene) -> Scene? { scene.next(rig) }
-
 spec fn stays_out_of_net(rig: Rig, scene: Scene, ticks: Int) -> Bool {
-  every tick in 0..ticks {
-    later(rig, scene, tick) is some(then) and falls_in(then) == 0
-  }
+  every tick in 0..ticks { falls_in(later(rig, scene, tick)) == 0 }
 }
 
 // Whether the tallies at two scenes tell the truth about the stretch between them.
@@ -86,7 +82,7 @@ spec fn leads_to(rig: Rig, earlier: Scene, then: Tally, scene: Scene, now: Tally
 }
 
 proof fn starting_a_tick_later(rig: Rig, scene: Scene, next: Scene, ticks: Int) {
-  require known_next(rig, scene) == next, ticks >= 0
+  require scene.next(rig) == next, ticks >= 0
 
   claim later(rig, next, ticks) == later(rig, scene, ticks + 1)
 }
@@ -97,7 +93,7 @@ pub proof fn endless_is_forever(routine: Routine, lap: Tally, ticks: Int) {
 
   claim later(routine.rig, routine.scene, ticks + lap.ticks)
     == later(routine.rig, routine.scene, ticks)
-  claim later(routine.rig, routine.scene, ticks) is some(then) and falls_in(then) == 0
+  claim falls_in(later(routine.rig, routine.scene, ticks)) == 0
 
   if ticks > 0 { endless_is_forever(routine, lap, ticks - 1) }
   if ticks >= lap.ticks { endless_is_forever(routine, lap, ticks - lap.ticks) }

@@ -37,7 +37,7 @@ pub spec fn flies_as_predicted(
 // A miss starts a fall above the net, and a fall goes straight down on every tick until it's there.
 pub spec fn misses_into_net(rig: Rig, phase: Phase, before: Activity, after: Activity) -> Bool {
   match before {
-    :flying(body, _) if flight.known_move(rig, phase, body)?.ending == :miss => {
+    :flying(body, _) if flight.fly(rig, phase, body).ending == :miss => {
       after is :falling(missed) and missed.at.y >= net_height
     }
     :falling(body) if body.at.y > net_height => {

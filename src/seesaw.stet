@@ -13,7 +13,11 @@ pub table End.other(self) -> End {
 }
 
 // In kilograms.
-pub type Weight = Int where 1 <= it <= 200
+pub type Weight = Int where 1 <= it <= heaviest
+
+const heaviest = 200
+
+pub type Energy = Int where 0 <= it <= heaviest * motion.top_speed * motion.top_speed
 
 // A rider pushes off as well, so even the softest throw gets clear of the board. The hardest stops
 // just short of the roof.
@@ -34,7 +38,7 @@ pub fn End.seat(self) -> Point {
 }
 
 // The energy that a landing passes through the board, which soaks up a quarter of it.
-pub fn impact(weight: Weight, speed: Speed) -> Size { weight * speed * speed * 3 / 4 }
+pub fn impact(weight: Weight, speed: Speed) -> Energy { weight * speed * speed * 3 / 4 }
 
 pub fn throw(end: End, weight: Weight, energy: Size) -> Body {
   claim result.at == end.seat() and result.vy > 0

@@ -26,7 +26,7 @@ pub type App {
   // Oldest first.
   pub readonly history: Deque<Snapshot> = Deque(),
   // Since the program started.
-  pub readonly applause: Int = 0,
+  pub readonly applause: Size = 0,
   // Of all the endless routines so far.
   pub readonly best_rating: Int? = none,
   pub readonly cursor: Cell = Cell { column: 57, row: 3 },
@@ -37,6 +37,7 @@ pub type App {
   pub readonly pace: Pace = :normal,
   pub is_showing_help: Bool = false,
 }
+  claim if @is_carrying { @routine.rig.props.any(prop => prop.cell == @cursor) }
 
 pub fn App.new() -> App { App { routine: Routine.new(Rig.new(), Scene.opening()) } }
 
@@ -45,10 +46,16 @@ pub fn App.toggle_pace(edit self, pace: Pace) {
 }
 
 pub fn App.run_frame(edit self) {
+  claim never panics except [routine.count_up]
+  claim terminates
+
   for _ in 0..@pace.ticks_per_frame { @tick() }
 }
 
 pub fn App.single_step(edit self) {
+  claim never panics except [routine.count_up]
+  claim terminates
+
   @pace = :paused
   @tick()
 }
@@ -58,7 +65,7 @@ fn App.tick(edit self) {
   @history.push_back(Snapshot { scene: @routine.scene, feat })
   if @history.size > history_ticks { @history.pop_front() }
 
-  @applause += feat.points()
+  @applause = routine.count_up(@applause, feat.points())
   if @routine.lap is some(lap) and lap.verdict() == :endless {
     @best_rating = max(rating(lap), @best_rating else 0)
   }
@@ -80,6 +87,8 @@ pub fn App.recent_applause(self) -> Int {
 pub fn App.selected(self) -> Prop? { @routine.rig.prop_at(@cursor) }
 
 pub fn App.obey(edit self, command: Command) {
+  claim never panics
+  claim terminates
   claim if @refusal is not none { identical(@routine, old @routine) }
 
   @refusal = none
@@ -92,14 +101,15 @@ fn App.attempt(edit self, command: Command) {
 
   match command {
     :move(right, up) => @move_cursor(right, up)
-    :add(kind) => @change_rig(@routine.rig.adding(Prop { kind, cell: @cursor }))
+    :add(kind) => @routine.change_rig(@routine.rig.adding(Prop { kind, cell: @cursor }))
     :turn => {
       prop = @selected() else fail Refusal.nothing_there
-      @change_rig(@routine.rig.without(prop).adding(Prop { ..prop, kind: prop.kind.turned() }))
+      @routine.change_rig(@routine.rig.without(prop)
+        .adding(Prop { ..prop, kind: prop.kind.turned() }))
     }
     :remove => {
       prop = @selected() else fail Refusal.nothing_there
-      @change_rig(@routine.rig.without(prop))
+      @routine.change_rig(@routine.rig.without(prop))
       @is_carrying = false
     }
     :grab_or_release => {
@@ -119,14 +129,8 @@ fn App.move_cursor(edit self, right: i8, up: i8) {
 
   if @is_carrying {
     prop = @selected() else panic("a carried prop is under the cursor")
-    @change_rig(@routine.rig.without(prop).adding(Prop { ..prop, cell }))
+    @routine.change_rig(@routine.rig.without(prop).adding(Prop { ..prop, cell }))
   }
 
   @cursor = cell
-}
-
-// The act goes on from where it is, but what it did on the old rig is no evidence of a loop.
-fn App.change_rig(edit self, take rig: Rig) {
-  scene = @routine.scene.on_new_rig(rig)
-  @routine = Routine.new(rig, scene)
 }

@@ -2,19 +2,26 @@
 import ./act { Scene }
 import ./flight
 import ./rigging { Rig }
+import ./troupe
 
 const points_per_hoop = 100
 
+pub type Bodies = Int where 0 <= it <= troupe.size
+pub type Hoops = Int where 0 <= it <= troupe.size * rigging.max_props
+
 // Someone who is falling after a miss doesn't count as aloft.
-pub data Feat { aloft: Size, hoops: Size }
+pub data Feat { aloft: Bodies, hoops: Hoops }
 
 // What happens in the tick that starts from this scene.
 pub fn feat(rig: Rig, scene: Scene) -> Feat {
+  claim never panics
   claim result.aloft == scene.activities.count(activity => activity is :flying(_, _))
   claim if result.hoops > 0 { result.aloft > 0 }
 
   var aloft = 0, hoops = 0
   for activity in scene.activities {
+    invariant 0 <= hoops <= aloft * rigging.max_props
+
     :flying(body, _) = activity else continue
     aloft += 1
     hoops += flight.fly(rig, scene.phase, body).hoops

@@ -6,22 +6,30 @@ import ./troupe { Tumbler }
 
 // What happened over a stretch of the act.
 pub data Tally {
-  ticks: Int = 0,
-  applause: Int = 0,
-  hoops: Int = 0,
+  ticks: Size = 0,
+  applause: Size = 0,
+  hoops: Size = 0,
   falls: Size = 0,
-  ticks_on_floor: Int = 0,
+  ticks_on_floor: Size = 0,
+}
+
+// This is the act's only panic. It takes a count of 2^56, which is centuries of fast forward.
+pub fn count_up(count: Size, amount: Size) -> Size {
+  Size.of(count + amount) else panic("a count has run out of room")
 }
 
 fn Tally.after(self, scene: Scene, feat: Feat) -> Tally {
   Tally {
-    ticks: @ticks + 1,
-    applause: @applause + feat.points(),
-    hoops: @hoops + feat.hoops,
-    falls: @falls + falls_in(scene),
-    ticks_on_floor: @ticks_on_floor
-      + scene.activities.count(activity => activity.position().y == 0),
+    ticks: count_up(@ticks, 1),
+    applause: count_up(@applause, feat.points()),
+    hoops: count_up(@hoops, feat.hoops),
+    falls: count_up(@falls, falls_in(scene)),
+    ticks_on_floor: count_up(@ticks_on_floor, on_floor_in(scene)),
   }
+}
+
+fn on_floor_in(scene: Scene) -> Size {
+  scene.activities.count(activity => activity.position().y == 0)
 }
 
 // How many tumblers have just landed in the net.
@@ -46,7 +54,6 @@ pub fn Tally.verdict(self) -> Verdict {
   if @falls > 0 { :has_falls } else if @applause == 0 { :stalled } else { :endless }
 }
 
-// The rig can't be changed, so an edit has to start a new Routine, which has no verdict.
 pub type Routine {
   pub readonly rig: Rig,
   pub readonly scene: Scene,
@@ -77,6 +84,9 @@ spec fn leads_to(rig: Rig, earlier: Scene, then: Tally, scene: Scene, now: Tally
   ticks = now.ticks - then.ticks
   ticks > 0
     and later(rig, earlier, ticks) == scene
+    and then.applause <= now.applause
+    and then.hoops <= now.hoops
+    and then.ticks_on_floor <= now.ticks_on_floor
     and then.falls <= now.falls
     and (then.falls < now.falls or stays_out_of_net(rig, earlier, ticks))
 }
@@ -101,7 +111,15 @@ pub proof fn endless_is_forever(routine: Routine, lap: Tally, ticks: Int) {
 
 pub fn Routine.new(take rig: Rig, scene: Scene) -> Routine { Routine { rig, scene } }
 
+// The act goes on from where it is, but what it did on the old rig is no evidence of a loop.
+pub fn Routine.change_rig(edit self, take rig: Rig) {
+  scene = @scene.on_new_rig(rig)
+  self = Routine.new(rig, scene)
+}
+
 pub fn Routine.tick(edit self) -> Feat {
+  claim never panics except [count_up]
+
   feat = applause.feat(@rig, @scene)
   if @lap is none and @scene.phase == 0 { @seen[@scene] = @tally }
   @tally = @tally.after(@scene, feat)

@@ -70,6 +70,9 @@ fn show_help(edit state: App) {
 }
 
 fn draw_page(state: App) -> Frame {
+  // Every event draws the page, so a state that couldn't be drawn would freeze the act.
+  claim never panics
+
   var page = Frame.new((ring.columns, ring.rows + 5))
   scoreboard.draw_header(edit page, 0, state)
   page.put_frame(0, 1, picture.draw(state))
@@ -82,6 +85,8 @@ fn draw_page(state: App) -> Frame {
 
 // Centers the page in a large terminal. In a small one, it scrolls to follow the cursor.
 fn place(edit frame: Frame, page: Frame, cursor: Cell) {
+  claim never panics
+
   left = offset(frame.columns, page.columns, cursor.column)
   top = offset(frame.rows, page.rows, ring.rows - cursor.row)
   for row in 0..frame.rows {

@@ -48,6 +48,7 @@ pub fn Scene.on_new_rig(self, rig: Rig) -> Scene {
 pub fn Scene.next(self, rig: Rig) -> Scene {
   claim never panics
   claim terminates
+  claim result.phase == hoops.turned(@phase)
 
   claim every tumbler: Tumbler {
     rules.jumps_only_safely(rig, result.phase, @activity(tumbler), result.activity(tumbler))
@@ -61,10 +62,25 @@ pub fn Scene.next(self, rig: Rig) -> Scene {
     rules.misses_into_net(rig, @phase, @activity(tumbler), result.activity(tumbler))
   }
 
+  claim every tumbler: Tumbler {
+    rules.follows_flight(rig, @phase, @activity(tumbler), result.activity(tumbler))
+  }
+
+  claim every tumbler: Tumbler {
+    rules.rides_where_they_came_down(@activity(tumbler), result.activity(tumbler))
+  }
+
   claim every tumbler: Tumbler { rules.is_thrown_by_landings(self, result, tumbler) }
 
   var activities = @activities
   for index, tumbler in Tumbler.all { activities[index] = @next_activity(rig, tumbler) }
+  prove every lander: Tumbler {
+    every end: End {
+      @is_landing(rig, lander, end)
+        == (@activity(lander) is :flying(_, _) and activities[Int(lander)] == :riding(end))
+    }
+  }
+
   Scene { phase: hoops.turned(@phase), activities }
 }
 
@@ -184,14 +200,28 @@ fn fall(body: Body) -> Activity {
 
 // Riders who share an end share the energy too.
 fn Scene.ride(self, rig: Rig, tumbler: Tumbler, end: End) -> Activity {
+  claim if any lander: Tumbler { @is_landing(rig, lander, end.other()) } {
+    result is :flying(body, :thrown) and rules.is_throw_from(end, body)
+  } else {
+    result == :riding(end)
+  }
+
   impacts = Tumbler.all.filter_map(lander => @impact(rig, lander, end.other()))
   if impacts.is_empty() { return :riding(end) }
   riders = @activities.count(activity => activity == :riding(end))
   :flying(seesaw.throw(end, tumbler.weight, impacts.sum() / riders), :thrown)
 }
 
-// Returns none unless this tumbler lands on this end during the tick.
+// Whether this tumbler lands on this end during the tick.
+spec fn Scene.is_landing(self, rig: Rig, lander: Tumbler, end: End) -> Bool {
+  @activity(lander) is :flying(body, _)
+    and flight.fly(rig, @phase, body).ending is some(:seesaw(struck, _))
+    and struck == end
+}
+
 fn Scene.impact(self, rig: Rig, lander: Tumbler, end: End) -> Energy? {
+  claim (result is not none) == @is_landing(rig, lander, end)
+
   :flying(body, _) = @activity(lander) else return none
   some(:seesaw(struck, speed)) = flight.fly(rig, @phase, body).ending else return none
   if struck == end { seesaw.impact(lander.weight, speed) } else { none }

@@ -33,8 +33,21 @@ pub fn fly(rig: Rig, phase: Phase, body: Body) -> Move {
     rig.has_platform(cell) and stands_on(cell, rigging.reach(:platform), result.body.at)
   }
 
-  claim if result.ending is some(:seesaw(_, _)) {
+  claim if result.ending is some(:seesaw(end, speed)) {
     stands_on(ring.seesaw_pivot, ring.seesaw_reach, result.body.at)
+      and seesaw.is_on_side(end, result.body.at.x)
+      and speed == -body.vy
+  }
+
+  // Nobody falls through the seesaw or a platform, unless they clip a hoop just then.
+  claim if not clips_a_hoop(rig, phase, body, result.body) {
+    drops_onto(ring.seesaw_pivot, ring.seesaw_reach, body) == (result.ending is some(:seesaw(_, _)))
+  }
+
+  claim every perch: Perch {
+    if rig.has_platform(perch) and not clips_a_hoop(rig, phase, body, result.body) {
+      drops_onto(perch, rigging.reach(:platform), body) == (result.ending == :platform(perch))
+    }
   }
 
   // Nobody gets below the net, and reaching it is a miss.
@@ -52,6 +65,17 @@ pub fn fly(rig: Rig, phase: Phase, body: Body) -> Move {
 
 spec fn stands_on(cell: Cell, reach: Int, feet: Point) -> Bool {
   feet.y == cell.top() and cell.column - reach <= feet.x / ring.cell_width <= cell.column + reach
+}
+
+// Whether a body's next step takes its feet down to a surface, or through it.
+pub spec fn drops_onto(cell: Cell, reach: Int, body: Body) -> Bool {
+  body.at.y + body.vy <= cell.top() < body.at.y
+    and (cell.column - reach) * ring.cell_width <= body.at.x + body.vx
+    and body.at.x + body.vx < (cell.column + reach + 1) * ring.cell_width
+}
+
+spec fn clips_a_hoop(rig: Rig, phase: Phase, before: Body, after: Body) -> Bool {
+  rig.props.any(prop => hoops.passage(prop, phase, before, after) is :clipped)
 }
 
 fn move_ignoring_hoops(rig: Rig, body: Body) -> Move {
@@ -109,6 +133,14 @@ pub spec fn ends_safely(rig: Rig, phase: Phase, body: Body, ticks: Int) -> Bool 
   ending is not :miss
 }
 
+// Whether a flight has this ending, after exactly this many ticks.
+pub spec fn ends_with(rig: Rig, phase: Phase, body: Body, ending: Ending, ticks: Int) -> Bool {
+  if ticks <= 0 { return false }
+  move = fly(rig, phase, body)
+  if move.ending is some(reached) { return ticks == 1 and reached == ending }
+  ends_with(rig, hoops.turned(phase), move.body, ending, ticks - 1)
+}
+
 // The rest of a flight, which ends on its last tick.
 pub data Arc { ending: Ending, ticks: Size, hoops: Size, bounces: Size }
 
@@ -116,11 +148,21 @@ pub data Arc { ending: Ending, ticks: Size, hoops: Size, bounces: Size }
 pub fn predict(rig: Rig, phase: Phase, body: Body) -> Arc? {
   claim (result is some(arc) and arc.ending is not :miss)
     == ends_safely(rig, phase, body, foresight)
+  claim if result is some(arc) {
+    arc.ticks <= foresight and ends_with(rig, phase, body, arc.ending, arc.ticks)
+  }
 
   var flier = body, now = phase, cleared = 0, bounces = 0
   for tick in 0..foresight {
     invariant ends_safely(rig, phase, body, foresight)
       == ends_safely(rig, now, flier, foresight - tick)
+    invariant every ending: Ending {
+      every ticks in tick + 1..=foresight {
+        ends_with(rig, phase, body, ending, ticks)
+          == ends_with(rig, now, flier, ending, ticks - tick)
+      }
+    }
+
     invariant 0 <= cleared <= tick * rigging.max_props
 
     move = fly(rig, now, flier)

@@ -34,6 +34,12 @@ pub fn choose(rig: Rig, phase: Phase, stance: Stance, opening: Opening) -> Body?
     takeoff.at == mark(stance.perch) and flight.ends_safely(rig, phase, takeoff, flight.foresight)
   }
 
+  // A leap for the seesaw is aimed at the end that's open.
+  claim if result is some(takeoff) {
+    flight.predict(rig, phase, takeoff) is some(arc)
+      and if arc.ending is :seesaw(end, _) { end == opening.end and arc.ticks > opening.ready_in }
+  }
+
   useful = safe_leaps(rig, phase, stance.perch).filter(leap => suits(opening, leap.arc))
   best = try useful.max_by(leap => (appeal(stance, leap.arc), neatness(leap.arc)))
   is_worth_waiting = stance.cues_waited < patience and can_beat(rig, phase, stance, best.arc)
@@ -46,6 +52,7 @@ fn safe_leaps(rig: Rig, phase: Phase, perch: Perch) -> List<Leap> {
   claim every leap in result {
     leap.takeoff.at == mark(perch)
       and flight.ends_safely(rig, phase, leap.takeoff, flight.foresight)
+      and flight.predict(rig, phase, leap.takeoff) == leap.arc
   }
 
   var leaps = List<Leap>()

@@ -1,6 +1,7 @@
 // The act as it runs on one rig, and the judge that notices when it repeats.
 import ./act { Scene }
 import ./applause { Feat }
+import ./future { later }
 import ./rigging { Rig }
 import ./troupe { Tumbler }
 
@@ -70,11 +71,6 @@ pub type Routine {
   // If that lap had no falls, then the next has none either.
   claim if @lap is some(lap) and lap.falls == 0 { stays_out_of_net(@rig, @scene, lap.ticks) }
 
-// The scene after this many ticks.
-spec fn later(rig: Rig, scene: Scene, ticks: Int) -> Scene {
-  if ticks <= 0 { scene } else { later(rig, scene, ticks - 1).next(rig) }
-}
-
 spec fn stays_out_of_net(rig: Rig, scene: Scene, ticks: Int) -> Bool {
   every tick in 0..ticks { falls_in(later(rig, scene, tick)) == 0 }
 }
@@ -89,12 +85,6 @@ spec fn leads_to(rig: Rig, earlier: Scene, then: Tally, scene: Scene, now: Tally
     and then.ticks_on_floor <= now.ticks_on_floor
     and then.falls <= now.falls
     and (then.falls < now.falls or stays_out_of_net(rig, earlier, ticks))
-}
-
-proof fn starting_a_tick_later(rig: Rig, scene: Scene, next: Scene, ticks: Int) {
-  require scene.next(rig) == next, ticks >= 0
-
-  claim later(rig, next, ticks) == later(rig, scene, ticks + 1)
 }
 
 // However long the player watches an endless routine, it keeps repeating, and nobody falls.
@@ -129,7 +119,7 @@ pub fn Routine.tick(edit self) -> Feat {
       later(@rig, @scene, ticks) == later(@rig, old @scene, ticks + 1)
     }
   } by {
-    starting_a_tick_later(@rig, old @scene, @scene, ticks)
+    future.ticks_add_up(@rig, old @scene, 1, ticks)
   }
 
   if @lap is none and @seen.get(@scene) is some(earlier) { @lap = @tally.since(earlier) }

@@ -1,8 +1,10 @@
 // What has to hold of each tumbler from one scene to the next. `Scene.next` claims all of these.
 import ./act { Scene }
-import ./flight { ends_safely, foresight }
+import ./flight { Ending, ends_safely, foresight }
+import ./motion { Body }
 import ./rigging { Phase, Rig }
 import ./ring { net_height }
+import ./seesaw { End }
 import ./troupe { Activity, Tumbler }
 
 // Only a rider leaves the ground unwillingly. Anyone else takes off on a flight that ends safely.
@@ -34,6 +36,30 @@ pub spec fn flies_as_predicted(
   }
 }
 
+// A flier does just what `fly` says, which is what predictions are made of.
+pub spec fn follows_flight(rig: Rig, phase: Phase, before: Activity, after: Activity) -> Bool {
+  :flying(body, launch) = before else return true
+  move = flight.fly(rig, phase, body)
+  ending = move.ending else return after == :flying(move.body, launch)
+  is_outcome_of(ending, after) and (after is :riding(_) or after.position() == move.body.at)
+}
+
+pub spec fn is_outcome_of(ending: Ending, activity: Activity) -> Bool {
+  match ending {
+    :platform(perch) => activity is :heading(_, stance) and stance.perch == perch
+    :seesaw(end, _) => activity == :riding(end)
+    :miss => activity is :falling(_)
+  }
+}
+
+// The only way onto an end of the seesaw is to come down on that side of its board.
+pub spec fn rides_where_they_came_down(before: Activity, after: Activity) -> Bool {
+  :riding(end) = after else return true
+  :flying(body, _) = before else return before == after
+  flight.drops_onto(ring.seesaw_pivot, ring.seesaw_reach, body)
+    and seesaw.is_on_side(end, body.at.x + body.vx)
+}
+
 // A miss starts a fall above the net, and a fall goes straight down on every tick until it's there.
 pub spec fn misses_into_net(rig: Rig, phase: Phase, before: Activity, after: Activity) -> Bool {
   match before {
@@ -48,7 +74,7 @@ pub spec fn misses_into_net(rig: Rig, phase: Phase, before: Activity, after: Act
   }
 }
 
-// A rider is thrown upward if somebody lands on the other end, and otherwise stays where they are.
+// A rider is thrown up and outward if somebody lands on the other end, and otherwise stays put.
 pub spec fn is_thrown_by_landings(before: Scene, after: Scene, tumbler: Tumbler) -> Bool {
   :riding(end) = before.activity(tumbler) else return true
   has_landing = any lander: Tumbler {
@@ -58,8 +84,12 @@ pub spec fn is_thrown_by_landings(before: Scene, after: Scene, tumbler: Tumbler)
   }
 
   if has_landing {
-    after.activity(tumbler) is :flying(body, :thrown) and body.vy > 0
+    after.activity(tumbler) is :flying(body, :thrown) and is_throw_from(end, body)
   } else {
     after.activity(tumbler) == :riding(end)
   }
+}
+
+pub spec fn is_throw_from(end: End, body: Body) -> Bool {
+  body.at == end.seat() and body.vy > 0 and if end is :left { body.vx < 0 } else { body.vx > 0 }
 }

@@ -27,12 +27,18 @@ const hardest_throw = 29
 // The board throws outward, away from its pivot.
 const throw_drift = 4
 
+// The very middle of the board belongs to the right end.
+pub spec fn is_on_side(end: End, x: Int) -> Bool { (end is :left) == (x < seesaw_pivot.middle_x()) }
+
 pub fn end_at(x: X) -> End {
   if x < seesaw_pivot.middle_x() { :left } else { :right }
 }
 
 // Where a rider stands, with this end down.
 pub fn End.seat(self) -> Point {
+  claim is_on_side(self, result.x)
+  claim (result.x / ring.cell_width - seesaw_pivot.column).abs() <= ring.seesaw_reach
+
   x = seesaw_pivot.middle_x() + @direction * (ring.seesaw_reach - 1) * ring.cell_width
   Point { x, y: seesaw_pivot.row * ring.cell_height }
 }

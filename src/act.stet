@@ -63,6 +63,18 @@ pub fn Scene.next(self, rig: Rig) -> Scene {
   }
 
   claim every tumbler: Tumbler {
+    rules.falls_only_by_missing(rig, @phase, @activity(tumbler), result.activity(tumbler))
+  }
+
+  claim every tumbler: Tumbler {
+    rules.counts_each_fall_once(@activity(tumbler), result.activity(tumbler))
+  }
+
+  claim every tumbler: Tumbler {
+    rules.reaches_floor_gently(@activity(tumbler), result.activity(tumbler))
+  }
+
+  claim every tumbler: Tumbler {
     rules.follows_flight(rig, @phase, @activity(tumbler), result.activity(tumbler))
   }
 

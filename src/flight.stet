@@ -50,9 +50,12 @@ pub fn fly(rig: Rig, phase: Phase, body: Body) -> Move {
     }
   }
 
-  // Nobody gets below the net, and reaching it is a miss.
+  // Nobody gets below the net, and reaching it is a miss. Nothing but a hoop or the net is one.
   claim result.body.at.y >= ring.net_height
   claim if result.body.at.y == ring.net_height { result.ending == :miss }
+  claim if result.ending == :miss {
+    clips_a_hoop(rig, phase, body, result.body) or result.body.touches_net()
+  }
 
   move = move_ignoring_hoops(rig, body)
   if rig.props.any(prop => hoops.passage(prop, phase, body, move.body) is :clipped) {

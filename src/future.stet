@@ -3,6 +3,7 @@ import ./act { Scene }
 import ./flight { Arc, Ending }
 import ./motion { Body }
 import ./rigging { Rig }
+import ./ring
 import ./rules
 import ./troupe { Tumbler }
 
@@ -58,4 +59,59 @@ proof fn flight_runs_its_course(
       ticks_add_up(rig, scene, 1, tick - 1)
     }
   }
+}
+
+// Whoever takes off by choice flies until they're on a platform or the seesaw.
+pub proof fn a_leap_never_misses(rig: Rig, scene: Scene, tumbler: Tumbler, takeoff: Body) {
+  require scene.activity(tumbler) is not :flying(_, _) | :riding(_)
+  require scene.next(rig).activity(tumbler) is :flying(body, _) and body == takeoff
+
+  claim flight.predict(rig, scene.next(rig).phase, takeoff) is some(arc)
+    and arc.ending is not :miss
+    and flies_until(rig, scene.next(rig), tumbler, arc.ending, arc.ticks)
+
+  next = scene.next(rig)
+  if flight.predict(rig, next.phase, takeoff) is some(arc) {
+    predictions_come_true(rig, next, tumbler, takeoff, arc)
+  }
+}
+
+// How many ticks a fall has to go.
+pub spec fn ticks_to_net(rig: Rig, scene: Scene, tumbler: Tumbler) -> Int {
+  decreases scene.activity(tumbler).position().y
+  claim result > 0
+
+  :falling(body) = scene.activity(tumbler) else return 1
+  if body.at.y <= ring.net_height { 1 } else { 1 + ticks_to_net(rig, scene.next(rig), tumbler) }
+}
+
+// Whoever is falling lands in the net right below them, and that counts as a fall.
+pub proof fn a_fall_ends_in_the_net(rig: Rig, scene: Scene, tumbler: Tumbler) {
+  require scene.activity(tumbler) is :falling(_)
+  decreases scene.activity(tumbler).position().y
+
+  spec landed = later(rig, scene, ticks_to_net(rig, scene, tumbler)).activity(tumbler)
+  claim landed is :in_net(x, _) and x == scene.activity(tumbler).position().x
+  claim landed.has_just_hit_net()
+
+  next = scene.next(rig)
+  prove later(rig, scene, 1) == next
+  if scene.activity(tumbler).position().y > ring.net_height {
+    a_fall_ends_in_the_net(rig, next, tumbler)
+    ticks_add_up(rig, scene, 1, ticks_to_net(rig, next, tumbler))
+  }
+}
+
+// Someone who is in the net has been recovering there all along, unless they fell in meanwhile.
+pub proof fn time_in_the_net_runs_out(rig: Rig, scene: Scene, tumbler: Tumbler, ticks: Int) {
+  require ticks >= 0
+  require every tick in 1..=ticks {
+    not later(rig, scene, tick).activity(tumbler).has_just_hit_net()
+  }
+
+  claim if later(rig, scene, ticks).activity(tumbler) is :in_net(_, left) {
+    scene.activity(tumbler) is :in_net(_, was_left) and left + ticks <= was_left
+  }
+
+  if ticks > 0 { time_in_the_net_runs_out(rig, scene, tumbler, ticks - 1) }
 }

@@ -35,7 +35,9 @@ fn on_floor_in(scene: Scene) -> Size {
 
 // How many tumblers have just landed in the net.
 fn falls_in(scene: Scene) -> Size {
-  scene.activities.count(activity => activity is :in_net(_, left) and left == troupe.recovery_time)
+  claim (result > 0) == any tumbler: Tumbler { scene.activity(tumbler).has_just_hit_net() }
+
+  scene.activities.count(activity => activity.has_just_hit_net())
 }
 
 fn Tally.since(self, earlier: Tally) -> Tally {
@@ -97,6 +99,36 @@ pub proof fn endless_is_forever(routine: Routine, lap: Tally, ticks: Int) {
 
   if ticks > 0 { endless_is_forever(routine, lap, ticks - 1) }
   if ticks >= lap.ticks { endless_is_forever(routine, lap, ticks - lap.ticks) }
+}
+
+// The harm itself, whatever the tally counts: nobody in an endless routine is ever falling or
+// netted.
+pub proof fn nobody_misses(routine: Routine, lap: Tally, tumbler: Tumbler, ticks: Int) {
+  require routine.lap == lap, lap.verdict() == :endless, ticks >= 0
+
+  claim later(routine.rig, routine.scene, ticks).activity(tumbler) is not :falling(_)
+    | :in_net(_, _)
+
+  scene = later(routine.rig, routine.scene, ticks)
+  prove every more: Int {
+    if more >= 0 {
+      not later(routine.rig, scene, more).activity(tumbler).has_just_hit_net()
+    }
+  } by {
+    future.ticks_add_up(routine.rig, routine.scene, ticks, more)
+    endless_is_forever(routine, lap, ticks + more)
+  }
+
+  if scene.activity(tumbler) is :falling(_) {
+    more = future.ticks_to_net(routine.rig, scene, tumbler)
+    future.a_fall_ends_in_the_net(routine.rig, scene, tumbler)
+    future.ticks_add_up(routine.rig, routine.scene, ticks, more)
+    endless_is_forever(routine, lap, ticks + more)
+  }
+
+  future.time_in_the_net_runs_out(routine.rig, scene, tumbler, lap.ticks)
+  future.ticks_add_up(routine.rig, routine.scene, ticks, lap.ticks)
+  endless_is_forever(routine, lap, ticks)
 }
 
 pub fn Routine.new(take rig: Rig, scene: Scene) -> Routine { Routine { rig, scene } }

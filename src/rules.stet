@@ -74,6 +74,34 @@ pub spec fn misses_into_net(rig: Rig, phase: Phase, before: Activity, after: Act
   }
 }
 
+// Only a miss starts a fall, and only a fall leads into the net.
+pub spec fn falls_only_by_missing(
+  rig: Rig,
+  phase: Phase,
+  before: Activity,
+  after: Activity,
+) -> Bool {
+  match after {
+    :falling(_) => before is :falling(_)
+      or (before is :flying(body, _) and flight.fly(rig, phase, body).ending == :miss)
+    :in_net(_, _) => before is :falling(_) | :in_net(_, _)
+    else => true
+  }
+}
+
+// Each arrival in the net counts as one fall, and nobody stays there for good.
+pub spec fn counts_each_fall_once(before: Activity, after: Activity) -> Bool {
+  after.has_just_hit_net() == (after is :in_net(_, _) and before is not :in_net(_, _))
+    and if before is :in_net(_, was_left) and after is :in_net(_, left) { left < was_left }
+}
+
+// Nobody drops to the floor. The ways down there are out of the net, and by a rope.
+pub spec fn reaches_floor_gently(before: Activity, after: Activity) -> Bool {
+  if before.position().y >= net_height and after.position().y < net_height {
+    before is :in_net(_, _) | :sliding(_)
+  }
+}
+
 // A rider is thrown up and outward if somebody lands on the other end, and otherwise stays put.
 pub spec fn is_thrown_by_landings(before: Scene, after: Scene, tumbler: Tumbler) -> Bool {
   :riding(end) = before.activity(tumbler) else return true

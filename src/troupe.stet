@@ -37,3 +37,7 @@ pub fn Activity.position(self) -> Point {
     :in_net(x, _) => Point { x, y: ring.net_height }
   }
 }
+
+pub fn Activity.has_just_hit_net(self) -> Bool {
+  self is :in_net(_, left) and left == recovery_time
+}

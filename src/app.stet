@@ -3,7 +3,8 @@ import ./act { Scene }
 import ./applause { Feat }
 import ./rigging { Kind, Prop, Refusal, Rig }
 import ./ring { Cell }
-import ./routine { Routine, Tally }
+import ./routine { Routine }
+import ./tally { Tally, count_up }
 
 pub const ticks_per_second = 25
 
@@ -46,14 +47,14 @@ pub fn App.toggle_pace(edit self, pace: Pace) {
 }
 
 pub fn App.run_frame(edit self) {
-  claim never panics except [routine.count_up]
+  claim never panics except [count_up]
   claim terminates
 
   for _ in 0..@pace.ticks_per_frame { @tick() }
 }
 
 pub fn App.single_step(edit self) {
-  claim never panics except [routine.count_up]
+  claim never panics except [count_up]
   claim terminates
 
   @pace = :paused
@@ -65,7 +66,7 @@ fn App.tick(edit self) {
   @history.push_back(Snapshot { scene: @routine.scene, feat })
   if @history.size > history_ticks { @history.pop_front() }
 
-  @applause = routine.count_up(@applause, feat.points())
+  @applause = count_up(@applause, feat.points())
   if @routine.lap is some(lap) and lap.verdict() == :endless {
     @best_rating = max(rating(lap), @best_rating else 0)
   }

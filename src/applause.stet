@@ -2,7 +2,7 @@
 import ./act { Scene }
 import ./flight
 import ./rigging { Rig }
-import ./troupe
+import ./troupe { Tumbler }
 
 const points_per_hoop = 100
 
@@ -16,6 +16,7 @@ pub data Feat { aloft: Bodies, hoops: Hoops }
 pub fn feat(rig: Rig, scene: Scene) -> Feat {
   claim never panics
   claim result.aloft == scene.activities.count(activity => activity is :flying(_, _))
+  claim (result.points() > 0) == any tumbler: Tumbler { scene.activity(tumbler) is :flying(_, _) }
   claim if result.hoops > 0 { result.aloft > 0 }
 
   var aloft = 0, hoops = 0

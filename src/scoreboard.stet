@@ -5,7 +5,8 @@ import ./drawing { Ink }
 import ./figures
 import ./rigging { Kind, Refusal }
 import ./ring { columns }
-import ./routine { Routine, Tally }
+import ./routine { Routine }
+import ./tally { Tally }
 import ./troupe { Tumbler }
 
 const meter_cells = 10

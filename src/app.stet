@@ -1,6 +1,7 @@
 // The state of the program, and what the player can do to it. It knows nothing about the screen.
 import ./act { Scene }
 import ./applause { Feat }
+import ./future
 import ./rigging { Kind, Prop, Refusal, Rig }
 import ./ring { Cell }
 import ./routine { Routine }
@@ -49,19 +50,41 @@ pub fn App.toggle_pace(edit self, pace: Pace) {
 pub fn App.run_frame(edit self) {
   claim never panics except [count_up]
   claim terminates
+  claim @has_run(old self, old @pace.ticks_per_frame)
 
-  for _ in 0..@pace.ticks_per_frame { @tick() }
+  for done in 0..@pace.ticks_per_frame {
+    invariant @has_run(old self, done)
+
+    @tick()
+  }
 }
 
 pub fn App.single_step(edit self) {
   claim never panics except [count_up]
   claim terminates
+  claim @has_run(old self, 1)
 
   @pace = :paused
   @tick()
 }
 
+// Whether the act has moved on by this many ticks, and the applause has grown by what they earned.
+spec fn App.has_run(self, before: App, ticks: Int) -> Bool {
+  (rig, scene) = (before.routine.rig, before.routine.scene)
+  @routine.rig == rig
+    and @routine.scene == future.later(rig, scene, ticks)
+    and @applause == before.applause + tally.total(rig, scene, ticks, :applause)
+}
+
 fn App.tick(edit self) {
+  // Only an endless routine sets a record, and only by beating the old one.
+  claim @best_rating
+    == if @routine.lap is some(lap) and lap.verdict() == :endless {
+      some(max(rating(lap), old @best_rating else 0))
+    } else {
+      old @best_rating
+    }
+
   feat = @routine.tick()
   @history.push_back(Snapshot { scene: @routine.scene, feat })
   if @history.size > history_ticks { @history.pop_front() }

@@ -1,8 +1,8 @@
 // What the crowd makes of each tick.
 import ./act { Scene }
 import ./flight
-import ./rigging { Rig }
-import ./troupe { Tumbler }
+import ./rigging { Phase, Rig }
+import ./troupe { Activity, Tumbler }
 
 const points_per_hoop = 100
 
@@ -17,6 +17,7 @@ pub fn feat(rig: Rig, scene: Scene) -> Feat {
   claim never panics
   claim result.aloft == scene.activities.count(activity => activity is :flying(_, _))
   claim (result.points() > 0) == any tumbler: Tumbler { scene.activity(tumbler) is :flying(_, _) }
+  claim result.hoops == scene.activities.sum(activity => hoops_cleared(rig, scene.phase, activity))
   claim if result.hoops > 0 { result.aloft > 0 }
 
   var aloft = 0, hoops = 0
@@ -29,6 +30,10 @@ pub fn feat(rig: Rig, scene: Scene) -> Feat {
   }
 
   Feat { aloft, hoops }
+}
+
+spec fn hoops_cleared(rig: Rig, phase: Phase, activity: Activity) -> Int {
+  if activity is :flying(body, _) { flight.fly(rig, phase, body).hoops } else { 0 }
 }
 
 // Each body aloft multiplies what the others earn.

@@ -28,6 +28,14 @@ pub fn fly(rig: Rig, phase: Phase, body: Body) -> Move {
     if hoops.passage(prop, phase, body, result.body) is :clipped { result.ending == :miss }
   }
 
+  // The hoops that count are those that this very step clears. A clip spoils them all.
+  claim result.hoops
+    == if clips_a_hoop(rig, phase, body, result.body) {
+      0
+    } else {
+      rig.props.count(prop => hoops.passage(prop, phase, body, result.body) is :cleared)
+    }
+
   // A landing is on top of something that's really there.
   claim if result.ending is some(:platform(cell)) {
     rig.has_platform(cell) and stands_on(cell, rigging.reach(:platform), result.body.at)

@@ -31,11 +31,32 @@ pub type Passage = apart | cleared | clipped
 // What a prop does to a body that moves from `before` to `after` in one tick. A hoop judges each
 // pass once, when the body's waist is closest to its middle.
 pub fn passage(prop: Prop, phase: Phase, before: Body, after: Body) -> Passage {
+  // Only a hoop is cleared or clipped, and only by a body whose waist comes within its rim.
+  claim if result is not :apart {
+    prop.kind is :hoop(_) and (is_in_reach(before, prop.cell) or is_in_reach(after, prop.cell))
+  }
+
+  claim if result is not :apart and prop.kind is :hoop(lead) {
+    (result is :cleared) == is_45_degrees_off(spoke(lead, phase), before)
+  }
+
   :hoop(lead) = prop.kind else return :apart
   if not is_within(before, prop.cell) and not is_within(after, prop.cell) { return :apart }
   if not is_nearing(before, prop.cell) or is_nearing(after, prop.cell) { return :apart }
   if is_open(spoke(lead, phase), before) { :cleared } else { :clipped }
 }
+
+spec fn is_in_reach(body: Body, hoop: Cell) -> Bool {
+  square(body.at.x - hoop.middle_x()) + square(body.waist_y() - hoop.middle_y()) <= square(radius)
+}
+
+// The cosine of the angle between the path and the rim, squared, is at most a half.
+spec fn is_45_degrees_off(rim: Spoke, body: Body) -> Bool {
+  2 * square(body.vx * rim.x + body.vy * rim.y)
+    <= (square(body.vx) + square(body.vy)) * (square(rim.x) + square(rim.y))
+}
+
+spec fn square(n: Int) -> Int { n * n }
 
 fn is_within(body: Body, hoop: Cell) -> Bool {
   (dx, dy) = (hoop.middle_x() - body.at.x, hoop.middle_y() - body.waist_y())
@@ -48,7 +69,16 @@ fn is_nearing(body: Body, hoop: Cell) -> Bool {
 
 // A hoop is open to a body whose path is at least 45 degrees off its plane.
 fn is_open(rim: Spoke, body: Body) -> Bool {
+  claim result == is_45_degrees_off(rim, body)
+
   across = body.vx * rim.y - body.vy * rim.x
   along = body.vx * rim.x + body.vy * rim.y
+  prove square(across) + square(along)
+    == (square(body.vx) + square(body.vy)) * (square(rim.x) + square(rim.y))
+  proof squares_keep_order(across, along)
   across.abs() >= along.abs()
+}
+
+proof fn squares_keep_order(a: Int, b: Int) {
+  claim (a.abs() >= b.abs()) == (square(a) >= square(b))
 }

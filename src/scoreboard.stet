@@ -20,16 +20,24 @@ pub fn put_line(edit frame: Frame, row: Int, text: Str, style: Style) {
 }
 
 pub fn draw_header(edit frame: Frame, row: Int, state: App) {
+  claim last Frame.put(text: shown) returned _ and shown == score_text(state)
+
   put_line(edit frame, row, "", Ink.white.on(:velvet))
   for tumbler in Tumbler.all {
     name = "{figures.head(tumbler)} {tumbler.title} {tumbler.weight}kg "
     frame.append(name, figures.ink(tumbler).on(:velvet))
   }
 
+  score = score_text(state)
+  frame.put(columns - score.char_count(), row, score, Ink.gold.on(:velvet))
+}
+
+fn score_text(state: App) -> Text {
+  claim result.starts_with(" Applause " + decimal_with_commas(state.applause) + " ")
+
   lit = excitement(state)
   meter = "▮".repeat(lit) + "▯".repeat(meter_cells - lit)
-  score = " Applause {state.applause.with_commas()} {meter} "
-  frame.put(columns - score.char_count(), row, score, Ink.gold.on(:velvet))
+  " Applause {state.applause.with_commas()} {meter} "
 }
 
 // The more applause there is, the more of the crowd joins in.
@@ -66,6 +74,8 @@ pub fn draw_verdict(edit frame: Frame, row: Int, state: App) {
 }
 
 fn verdict_text(routine: Routine) -> Text {
+  claim result.starts_with("★ ENDLESS") == (routine.lap?.verdict() == :endless)
+
   lap = routine.lap
     else return "No repeat yet: {falls(routine.tally)} in {seconds(routine.tally)} on these props."
 

@@ -1,4 +1,5 @@
 import ./helpers { hoop, platform, trampoline }
+import ./hoops
 
 // Runs the view with no terminal.
 type Player { state: App, session: ui.Session, screen: Text = "" }
@@ -49,6 +50,31 @@ test "the scoreboard counts applause and falls, and the crowd reacts" {
   player.watch(96)
   expect player.screen.contains("No repeat yet: 1 fall in 4.8s")
     and player.screen.contains("<o> <o>")
+}
+
+test "the applause on the screen is what the bodies and the hoop earned, across edits" {
+  var player = Player.new(), earned = 0, hoops_cleared = 0
+  player.press(" pHHHHpKklo")
+  for tick in 0..600 {
+    if tick == 400 { player.press("r") }
+    before = player.state.routine.scene
+    player.press(".")
+    var aloft = 0, cleared = 0
+    for index, activity in before.activities {
+      :flying(body, _) = activity else continue
+      aloft += 1
+      :flying(moved, _) = player.state.routine.scene.activities[index] else continue
+      cleared += player.state.routine.rig.props.count(
+        prop => hoops.passage(prop, before.phase, body, moved) is :cleared
+      )
+    }
+
+    hoops_cleared += cleared
+    earned += aloft * (aloft + 100 * cleared)
+    expect player.screen.lines()[0].contains(" Applause {earned.with_commas()} ")
+  }
+
+  expect hoops_cleared > 0 and earned > 1000
 }
 
 test "an endless routine is announced until the next edit, and its rating is kept" {

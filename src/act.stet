@@ -32,8 +32,14 @@ pub fn Scene.opening() -> Scene {
 
 pub fn Scene.activity(self, tumbler: Tumbler) -> Activity { @activities[Int(tumbler)] }
 
+pub spec fn Scene.has_footing(self, rig: Rig) -> Bool {
+  every tumbler: Tumbler { rules.has_footing(rig, @activity(tumbler)) }
+}
+
 // The scene after the rig has been edited. Anyone whose platform has gone drops into the net.
 pub fn Scene.on_new_rig(self, rig: Rig) -> Scene {
+  claim rules.is_after_edit(rig, self, result)
+
   var activities = @activities
   for edit activity in activities {
     if activity is :heading(_, stance) | :waiting(stance) and not rig.has_platform(stance.perch) {
@@ -49,6 +55,7 @@ pub fn Scene.next(self, rig: Rig) -> Scene {
   claim never panics
   claim terminates
   claim result.phase == hoops.turned(@phase)
+  claim if @has_footing(rig) { result.has_footing(rig) }
 
   claim every tumbler: Tumbler {
     rules.jumps_only_safely(rig, result.phase, @activity(tumbler), result.activity(tumbler))

@@ -113,10 +113,41 @@ pub fn App.selected(self) -> Prop? { @routine.rig.prop_at(@cursor) }
 pub fn App.obey(edit self, command: Command) {
   claim never panics
   claim terminates
-  claim if @refusal is not none { identical(@routine, old @routine) }
+  claim if @refusal is not none { identical(self, App { ..old self, refusal: @refusal }) }
+  claim @applause == old @applause and @best_rating == old @best_rating
+
+  // Every edit withdraws the verdict, and no other command touches the act.
+  claim if @refusal is none and is_edit(command, old @is_carrying) {
+    @routine.is_restart_of(old @routine)
+  } else {
+    identical(@routine, old @routine)
+  }
+
+  // A prop is added just when there's room for it.
+  claim if command is :add(kind) {
+    prop = Prop { kind, cell: old @cursor }
+    (@refusal is none) == (old @routine.rig).has_room_for(prop)
+      and if @refusal is none { @routine.rig.props == old @routine.rig.props + [prop] }
+  }
+
+  // Removing takes away the prop under the cursor, and no other.
+  claim if command is :remove {
+    (@refusal is none) == ((old self).selected() is not none) and every prop: Prop {
+      @routine.rig.props.has(prop)
+        == ((old @routine.rig.props).has(prop) and not prop.area().has(old @cursor))
+    }
+  }
 
   @refusal = none
   @attempt(command) catch refusal { @refusal = refusal }
+}
+
+spec fn is_edit(command: Command, is_carrying: Bool) -> Bool {
+  match command {
+    :add(_) | :turn | :remove => true
+    :move(_, _) => is_carrying
+    :grab_or_release => false
+  }
 }
 
 fn App.attempt(edit self, command: Command) {

@@ -34,6 +34,17 @@ test "taking a platform away drops whoever is on it into the net" {
   expect state.routine.scene.activity(:pip) is :in_net(920, _)
 }
 
+test "carrying a platform drops whoever is on it, and bringing it back doesn't catch them" {
+  var state = after([:add(:platform), :grab_or_release])
+  while state.routine.scene.activity(:pip) is not :waiting(_) { state.tick() }
+  for tick in 0..20 {
+    state.obey(:move(0, if tick % 2 == 0 { -1 } else { 1 }))
+    state.tick()
+  }
+
+  expect state.routine.scene.activity(:pip) is :in_net(920, _)
+}
+
 test "an edit withdraws the verdict, but a refusal or a move of the cursor doesn't" {
   var state = after([:add(:platform), :move(-34, 0), :add(:platform)])
   for _ in 0..1000 { state.tick() }

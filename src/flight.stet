@@ -74,7 +74,7 @@ pub fn fly(rig: Rig, phase: Phase, body: Body) -> Move {
   Move { ..move, hoops: cleared }
 }
 
-spec fn stands_on(cell: Cell, reach: Int, feet: Point) -> Bool {
+pub spec fn stands_on(cell: Cell, reach: Int, feet: Point) -> Bool {
   feet.y == cell.top() and cell.column - reach <= feet.x / ring.cell_width <= cell.column + reach
 }
 

@@ -82,8 +82,15 @@ pub fn Rig.has_platform(self, cell: Cell) -> Bool {
   cell == ring.ladder_top or @props.has(Prop { kind: :platform, cell })
 }
 
+pub spec fn Rig.has_room_for(self, prop: Prop) -> Bool {
+  airspace.encloses(prop.area())
+    and not hits_fixture(prop)
+    and every other in @props { not prop.area().overlaps(other.area()) }
+}
+
 // Edits return a new rig, so one that's refused partway leaves the old rig as it was.
 pub fn Rig.adding(self, prop: Prop) -> Rig {
+  claim succeeds == @has_room_for(prop)
   claim if succeeds { result.props == @props + [prop] }
 
   if not airspace.encloses(prop.area()) { fail Refusal.outside_ring }
@@ -96,6 +103,13 @@ pub fn Rig.adding(self, prop: Prop) -> Rig {
 }
 
 pub fn Rig.without(self, prop: Prop) -> Rig {
+  claim succeeds == @props.has(prop)
+  claim if succeeds {
+    every other: Prop {
+      result.props.has(other) == (@props.has(other) and other != prop)
+    }
+  }
+
   index = @props.find(prop) else fail Refusal.nothing_there
   var props = @props
   _ = props.remove(index)

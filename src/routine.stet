@@ -3,7 +3,10 @@ import ./act { Scene }
 import ./applause { Feat }
 import ./future { later }
 import ./rigging { Rig }
+import ./ring
+import ./rules
 import ./tally { Tally, count_up }
+import ./troupe { Tumbler }
 
 pub type Routine {
   pub readonly rig: Rig,
@@ -17,6 +20,7 @@ pub type Routine {
   // keep the scenes whose phase is 0.
   seen: Map<Scene, Tally> = Map(),
 }
+  claim @scene.has_footing(@rig)
   claim @tally.records(@rig, @start, @scene)
   claim every earlier, then in @seen {
     then.ticks < @tally.ticks and then.records(@rig, @start, earlier)
@@ -25,13 +29,22 @@ pub type Routine {
   claim if @lap is some(lap) { lap.ticks > 0 and lap.records(@rig, @scene, @scene) }
 
 pub fn Routine.new(take rig: Rig, scene: Scene) -> Routine {
+  proved require scene.has_footing(rig)
+
   Routine { rig, scene, start: proof_only(scene) }
 }
 
 // The act goes on from where it is, but what it did on the old rig is no evidence of a loop.
 pub fn Routine.change_rig(edit self, take rig: Rig) {
+  claim @rig == old rig and @is_restart_of(old self)
+
   scene = @scene.on_new_rig(rig)
   self = Routine.new(rig, scene)
+}
+
+// Whether an edit of `before` has just led to this, which has no verdict and an empty tally.
+pub spec fn Routine.is_restart_of(self, before: Routine) -> Bool {
+  @lap is none and @tally == Tally {} and rules.is_after_edit(@rig, before.scene, @scene)
 }
 
 pub fn Routine.tick(edit self) -> Feat {
@@ -55,4 +68,17 @@ pub fn Routine.tick(edit self) -> Feat {
   }
 
   feat
+}
+
+// Whoever loses their platform to an edit is above the net, and lands in it right below.
+pub proof fn a_lost_platform_ends_in_the_net(before: Routine, after: Routine, tumbler: Tumbler) {
+  require after.is_restart_of(before),
+    rules.loses_platform(after.rig, before.scene.activity(tumbler))
+
+  spec stood = before.scene.activity(tumbler).position()
+  spec ticks = future.ticks_to_net(after.rig, after.scene, tumbler)
+  claim stood.y > ring.net_height
+  claim later(after.rig, after.scene, ticks).activity(tumbler) is :in_net(x, _) and x == stood.x
+
+  future.a_fall_ends_in_the_net(after.rig, after.scene, tumbler)
 }

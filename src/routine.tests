@@ -1,5 +1,4 @@
 import ./helpers { hoop, platform, random_rig, rig_of, trampoline }
-import ./troupe { Tumbler }
 
 // Runs the act from its opening until it repeats, or for `limit` ticks.
 fn watch(take rig: Rig, limit: Int = 20_000) -> Routine {

@@ -1,4 +1,5 @@
-// What has to hold of each tumbler from one scene to the next. `Scene.next` claims all of these.
+// What has to hold of each tumbler from one scene to the next. `Scene.next` claims these, and
+// `Scene.on_new_rig` claims the one about edits.
 import ./act { Scene }
 import ./flight { Ending, ends_safely, foresight }
 import ./motion { Body }
@@ -120,4 +121,27 @@ pub spec fn is_thrown_by_landings(before: Scene, after: Scene, tumbler: Tumbler)
 
 pub spec fn is_throw_from(end: End, body: Body) -> Bool {
   body.at == end.seat() and body.vy > 0 and if end is :left { body.vx < 0 } else { body.vx > 0 }
+}
+
+// Nobody stands on thin air. Those on their way to the ladder's top are on the floor or the ladder.
+pub spec fn has_footing(rig: Rig, activity: Activity) -> Bool {
+  :heading(_, stance) | :waiting(stance) = activity else return true
+  rig.has_platform(stance.perch)
+    and (stance.perch == ring.ladder_top
+      or flight.stands_on(stance.perch, rigging.reach(:platform), activity.position()))
+}
+
+pub spec fn loses_platform(new_rig: Rig, activity: Activity) -> Bool {
+  activity is :heading(_, stance) | :waiting(stance) and not new_rig.has_platform(stance.perch)
+}
+
+// An edit makes whoever loses their platform fall from where they stood, and disturbs nobody else.
+pub spec fn is_after_edit(new_rig: Rig, before: Scene, after: Scene) -> Bool {
+  after.phase == before.phase and every tumbler: Tumbler {
+    if loses_platform(new_rig, before.activity(tumbler)) {
+      after.activity(tumbler) is :falling(body) and body.at == before.activity(tumbler).position()
+    } else {
+      after.activity(tumbler) == before.activity(tumbler)
+    }
+  }
 }

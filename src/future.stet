@@ -2,7 +2,7 @@
 import ./act { Scene }
 import ./flight { Arc, Ending }
 import ./motion { Body }
-import ./rigging { Rig }
+import ./rigging { Rig, hoop_period }
 import ./ring
 import ./rules
 import ./troupe { Tumbler }
@@ -16,6 +16,14 @@ pub proof fn ticks_add_up(rig: Rig, scene: Scene, first: Int, second: Int) {
   require first >= 0, second >= 0
 
   claim later(rig, later(rig, scene, first), second) == later(rig, scene, first + second)
+}
+
+pub proof fn hoops_keep_turning(rig: Rig, scene: Scene, ticks: Int) {
+  require ticks >= 0
+
+  claim later(rig, scene, ticks).phase == (scene.phase + ticks) % hoop_period
+
+  if ticks > 0 { hoops_keep_turning(rig, scene, ticks - 1) }
 }
 
 // A flier stays in the air until the predicted tick, and is then on the predicted platform, on the

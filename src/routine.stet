@@ -2,7 +2,7 @@
 import ./act { Scene }
 import ./applause { Feat }
 import ./future { later }
-import ./rigging { Rig }
+import ./rigging { Rig, hoop_period }
 import ./ring
 import ./rules
 import ./tally { Tally, count_up }
@@ -24,6 +24,14 @@ pub type Routine {
   claim @tally.records(@rig, @start, @scene)
   claim every earlier, then in @seen {
     then.ticks < @tally.ticks and then.records(@rig, @start, earlier)
+  }
+  // Until there's a lap, every scene whose phase was 0 has been kept, and none has come back.
+  claim if @lap is none {
+    not @seen.has(@scene) and every tick in 0..@tally.ticks {
+      if later(@rig, @start, tick).phase == 0 {
+        @seen.get(later(@rig, @start, tick))?.ticks == tick
+      }
+    }
   }
   // Once there's a lap, every scene from then on comes back exactly, a lap later.
   claim if @lap is some(lap) { lap.ticks > 0 and lap.records(@rig, @scene, @scene) }
@@ -81,4 +89,19 @@ pub proof fn a_lost_platform_ends_in_the_net(before: Routine, after: Routine, tu
   claim later(after.rig, after.scene, ticks).activity(tumbler) is :in_net(x, _) and x == stood.x
 
   future.a_fall_ends_in_the_net(after.rig, after.scene, tumbler)
+}
+
+// If the act has ever come back to an earlier scene, there's a verdict within one turn of the
+// hoops.
+pub proof fn every_loop_is_noticed(routine: Routine, first: Int, again: Int) {
+  require 0 <= first < again, again + hoop_period <= routine.tally.ticks
+  require later(routine.rig, routine.start, first) == later(routine.rig, routine.start, again)
+
+  claim routine.lap is not none
+
+  scene = later(routine.rig, routine.start, first)
+  wait = (hoop_period - scene.phase) % hoop_period
+  future.hoops_keep_turning(routine.rig, scene, wait)
+  future.ticks_add_up(routine.rig, routine.start, first, wait)
+  future.ticks_add_up(routine.rig, routine.start, again, wait)
 }

@@ -1,4 +1,4 @@
-import ./helpers { platform, random_rig, rig_of }
+import ./helpers { platform, random_rig, rig_of, trampoline }
 
 const resting = Activity.in_net(100, troupe.recovery_time)
 
@@ -33,6 +33,41 @@ test "two riders on one end are both thrown, and the lighter goes higher" {
   next = scene.next(Rig.new())
   expect next.activity(:pip) is :flying(Body { vy: 23, .. }, :thrown)
   expect next.activity(:mina) is :flying(Body { vy: 21, .. }, :thrown)
+}
+
+test "two landings on one end add their energy" {
+  lander = about_to_land(:right)
+  alone = Scene { phase: 0, activities: [resting, lander, resting, :riding(:left)] }
+  together = Scene { phase: 0, activities: [lander, lander, resting, :riding(:left)] }
+  expect alone.next(Rig.new()).activity(:greta) is :flying(Body { vy: 19, .. }, :thrown)
+  expect together.next(Rig.new()).activity(:greta) is :flying(Body { vy: 26, .. }, :thrown)
+}
+
+test "the seesaw is open opposite the last to land on it, whatever their order in the troupe" {
+  sooner = about_to_land(:left)
+  later = Activity.flying(Body { at: Point { x: 728, y: 300 }, vx: 0, vy: 0 }, :leapt)
+  (first, second) = each((sooner, later), (later, sooner))
+  scene = Scene { phase: 0, activities: [first, second, :riding(:left), resting] }
+  expect scene.seesaw_opening(Rig.new()) == Opening { end: :left, ready_in: 20 }
+}
+
+test "a tumbler on a platform remembers whether they leapt there" {
+  launch = each(Launch.all)
+  shelf = platform(60, 5)
+  landing = fly_on(rig_of([shelf]), 0, Body { at: Point { x: 968, y: 193 }, vx: 0, vy: -9 }, launch)
+  expect landing is :heading(_, stance) and stance.came_by_leap == (launch is :leapt)
+}
+
+test "a tumbler with no safe leap from the ladder keeps waiting there" {
+  // Trampolines roof the seesaw over, and no platform is in reach.
+  rig = rig_of([
+    trampoline(20, 8),
+    trampoline(27, 8),
+    trampoline(34, 8),
+    trampoline(41, 8),
+    trampoline(48, 8),
+  ])
+  expect run(Scene.opening(), rig, 300).activity(:greta) is :waiting(_)
 }
 
 test "the act carries on after landings on both ends at once" {
@@ -73,6 +108,10 @@ test "in any rig, nobody who jumps misses, nobody teleports and the seesaw has a
     expect next.activities.any(activity => activity is :riding(_))
     for tumbler in Tumbler.all {
       (before, after) = (scene.activity(tumbler), next.activity(tumbler))
+      if before is :waiting(_) and after is :flying(_, _) {
+        expect scene.phase % 12 == Int(tumbler)
+      }
+
       if before is :flying(_, :leapt) { expect after is not :falling(_) }
       expect (after.position().y - before.position().y).abs() <= 2 * ring.cell_height
 

@@ -47,3 +47,26 @@ test "the same fall clears a hoop or clips it, by when it starts" {
   expect through?.hoops == 1 and through?.ending == :platform(props[1].cell)
   expect drop(props, 60, phase: 4)?.ending == :miss
 }
+
+test "a level trampoline keeps a body's drift and its speed, but never bounces it feebly" {
+  (speed, rebound) = each((5, 18), (18, 18), (27, 27))
+  body = Body { at: Point { x: 968, y: 193 }, vx: 3, vy: -speed }
+  expect fly(rig_of([trampoline(60, 5)]), 0, body)
+    == Move { body: Body { at: Point { x: 971, y: 192 }, vx: 3, vy: rebound }, is_bounce: true }
+}
+
+test "a tumbler sees a flight's end up to 12 seconds ahead" {
+  // Bouncing across a row of trampolines to the platform takes longer than that.
+  rig = rig_of([trampoline(52, 5), trampoline(59, 5), trampoline(66, 5), platform(74, 5)])
+  start = Body { at: Point { x: 790, y: 200 }, vx: 1, vy: 0 }
+  var path: List<Body> = [start]
+  loop {
+    move = fly(rig, 0, path[path.size - 1])
+    if move.ending is not none { break }
+    path.push(move.body)
+  }
+
+  seen = predict(rig, 0, path[path.size - 300])
+  expect seen?.ticks == 300 and seen?.ending == :platform(rig.props[3].cell)
+  expect predict(rig, 0, path[path.size - 301]) is none
+}

@@ -29,7 +29,7 @@ pub fn spoke(lead: Phase, phase: Phase) -> Spoke { spokes[(lead + phase) % hoop_
 pub type Passage = apart | cleared | clipped
 
 // What a prop does to a body that moves from `before` to `after` in one tick. A hoop judges each
-// pass once, when the body's waist is closest to its middle.
+// pass once, when the body's waist is closest to its middle, or else as it leaves.
 pub fn passage(prop: Prop, phase: Phase, before: Body, after: Body) -> Passage {
   // Only a hoop is cleared or clipped, and only by a body whose waist comes within its rim.
   claim if result is not :apart {
@@ -40,14 +40,28 @@ pub fn passage(prop: Prop, phase: Phase, before: Body, after: Body) -> Passage {
     (result is :cleared) == is_45_degrees_off(spoke(lead, phase), before)
   }
 
+  // Whoever flies in is due to be judged, and can't get out again until they have been.
+  claim if prop.kind is :hoop(_)
+      and result is :apart
+      and (flies_into(prop.cell, before, after) or is_due(before, prop.cell)) {
+    is_due(after, prop.cell) and is_in_reach(after, prop.cell)
+  }
+
   :hoop(lead) = prop.kind else return :apart
   if not is_within(before, prop.cell) and not is_within(after, prop.cell) { return :apart }
-  if not is_nearing(before, prop.cell) or is_nearing(after, prop.cell) { return :apart }
+  if not is_nearing(before, prop.cell) or is_due(after, prop.cell) { return :apart }
   if is_open(spoke(lead, phase), before) { :cleared } else { :clipped }
 }
 
 spec fn is_in_reach(body: Body, hoop: Cell) -> Bool {
   square(body.at.x - hoop.middle_x()) + square(body.waist_y() - hoop.middle_y()) <= square(radius)
+}
+
+spec fn flies_into(hoop: Cell, before: Body, after: Body) -> Bool {
+  not is_in_reach(before, hoop)
+    and is_in_reach(after, hoop)
+    and after.at.x == before.at.x + before.vx
+    and after.at.y == before.at.y + before.vy
 }
 
 // The cosine of the angle between the path and the rim, squared, is at most a half.
@@ -57,6 +71,10 @@ spec fn is_45_degrees_off(rim: Spoke, body: Body) -> Bool {
 }
 
 spec fn square(n: Int) -> Int { n * n }
+
+// Whether a hoop has yet to judge this body. Gravity can turn a body toward the middle just as it
+// leaves the rim, so that it's nearing isn't enough.
+fn is_due(body: Body, hoop: Cell) -> Bool { is_within(body, hoop) and is_nearing(body, hoop) }
 
 fn is_within(body: Body, hoop: Cell) -> Bool {
   (dx, dy) = (hoop.middle_x() - body.at.x, hoop.middle_y() - body.waist_y())

@@ -95,3 +95,15 @@ test "two riders on one end make a tower, with the heavier below" {
   draw_troupe(edit stage, Scene { phase: 0, activities })
   expect stage.frame.text().words().list()[..4] == ["<•>", "Λ", "<@>", "Λ"]
 }
+
+test "a tumbler who slides down has a rope to the floor" {
+  var stage = Stage.new()
+  activities: [Activity; 4] = [
+    :sliding(ring.Point { x: 968, y: 160 }),
+    :riding(:left),
+    :riding(:left),
+    :riding(:left),
+  ]
+  draw_troupe(edit stage, Scene { phase: 0, activities })
+  expect stage.frame.text().count("┊") == 5 and stage.frame.text().contains(`\•_`)
+}

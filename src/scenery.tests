@@ -26,3 +26,13 @@ test "a hoop is drawn inside its own cells, and turns" {
   expect inked_cells(prop, 0).has(Cell { column: 57, row: 9 })
   expect inked_cells(prop, 24).all(cell => 59 <= cell.column <= 61)
 }
+
+test "the seesaw is drawn with its low end down" {
+  low = each(End.all)
+  var stage = Stage.new()
+  draw_seesaw(edit stage, low)
+  under_board = stage.frame.text().lines()[ring.rows - seesaw_pivot.row].pad_end(80).char_list()
+  for end in End.all {
+    expect (under_board[end.seat().x / ring.cell_width] != ' ') == (end == low)
+  }
+}

@@ -59,13 +59,8 @@ proof fn flight_runs_its_course(
   if ticks > 1 {
     next = scene.next(rig)
     moved = flight.fly(rig, scene.phase, body).body
-    prove flight.fly(rig, scene.phase, body).ending is none
-    prove rules.follows_flight(rig, scene.phase, scene.activity(tumbler), next.activity(tumbler))
-    prove flight.ends_with(rig, next.phase, moved, ending, ticks - 1)
     flight_runs_its_course(rig, next, tumbler, moved, ending, ticks - 1)
-    prove every tick in 1..=ticks { later(rig, scene, tick) == later(rig, next, tick - 1) } by {
-      ticks_add_up(rig, scene, 1, tick - 1)
-    }
+    prove every tick in 1..=ticks { later(rig, scene, tick) == later(rig, next, tick - 1) }
   }
 }
 

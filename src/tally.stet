@@ -116,7 +116,6 @@ pub proof fn lap_can_start_later(lap: Tally, rig: Rig, scene: Scene, ticks: Int)
 
   claim lap.records(rig, later(rig, scene, ticks), later(rig, scene, ticks))
 
-  future.ticks_add_up(rig, scene, ticks, lap.ticks)
   future.ticks_add_up(rig, scene, lap.ticks, ticks)
   totals_add_up(rig, scene, ticks, lap.ticks)
   totals_add_up(rig, scene, lap.ticks, ticks)

@@ -17,7 +17,6 @@ pub proof fn a_lap_repeats_forever(routine: Routine, lap: Tally, ticks: Int) {
   claim lap.records(routine.rig, scene, scene)
 
   tally.lap_can_start_later(lap, routine.rig, routine.scene, ticks)
-  future.ticks_add_up(routine.rig, routine.scene, ticks, lap.ticks)
 }
 
 // The harm itself, whatever the tally counts: nobody is ever falling, or in the net.
@@ -37,7 +36,6 @@ pub proof fn nobody_misses(routine: Routine, lap: Tally, tumbler: Tumbler, ticks
   prove every more in 1..=lap.ticks {
     not later(routine.rig, scene, more).activity(tumbler).has_just_hit_net()
   } by {
-    future.ticks_add_up(routine.rig, routine.scene, ticks, more)
     stays_at_zero(routine, lap, :falls, ticks + more)
   }
 

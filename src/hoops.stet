@@ -91,6 +91,7 @@ fn is_open(rim: Spoke, body: Body) -> Bool {
 
   across = body.vx * rim.y - body.vy * rim.x
   along = body.vx * rim.x + body.vy * rim.y
+
   // These are the sine and the cosine, each times both lengths.
   prove square(across) + square(along)
     == (square(body.vx) + square(body.vy)) * (square(rim.x) + square(rim.y))

@@ -60,9 +60,17 @@ pub fn Area.encloses(self, other: Area) -> Bool {
   @left <= other.left and other.right <= @right and @bottom <= other.bottom and other.top <= @top
 }
 
+spec fn Area.is_empty(self) -> Bool { @left > @right or @bottom > @top }
+
 pub fn Area.overlaps(self, other: Area) -> Bool {
   claim every cell: Cell {
     if @has(cell) and other.has(cell) { result }
+  }
+
+  // Areas that aren't empty overlap only if they share a column and a row.
+  claim if result and not @is_empty() and not other.is_empty() {
+    max(@left, other.left) <= min(@right, other.right)
+      and max(@bottom, other.bottom) <= min(@top, other.top)
   }
 
   @left <= other.right and other.left <= @right and @bottom <= other.top and other.bottom <= @top

@@ -17,6 +17,8 @@
 4. A landing on one end of the seesaw throws whoever stands on the other, and nothing else does.
 5. More hoops cleared, or more bodies aloft, always earns more applause.
 6. Props never overlap, and an edit that's refused changes nothing.
+7. Any edit withdraws the verdict, and whoever loses their platform to it ends in the net.
+8. No tick, edit or drawing panics, since that would cost the player the act.
 
 ## Other rules that a player would notice
 - A tumbler jumps only on a cue, about twice a second, and from the middle of a platform.
@@ -29,10 +31,11 @@
 - Platforms, the ladder's top and the seesaw are safe. A trampoline is safe only if the bounce ends on
   one of those, within 12 seconds of the takeoff.
 - A throw isn't a choice. It always goes outward, and may clip a hoop or miss.
-- A hoop is open to a path that's at least 45 degrees off its plane.
+- A hoop is open to a path that's at least 45 degrees off its plane. It judges a body whose waist is
+  within its rim, on each approach to its middle. So an arc that peaks inside a hoop can be judged,
+  and applauded, both on the way up and on the way down.
 - Tumblers pass each other in the air, and pass surfaces on the way up. One who clips a hoop, hits
   the side of the tent or has their platform moved drops straight into the net, past any props.
-- Any edit withdraws the verdict. The act goes on from where it was, so the same props can settle
-  into different loops.
+- After an edit the act goes on from where it was, so the same props can settle into different loops.
 - An endless routine needn't use every tumbler or the seesaw. It just earns less.
 - The ladder and the seesaw can't be moved, and nothing is saved when the program ends.

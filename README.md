@@ -31,24 +31,43 @@ An endless routine is rated by its applause a second. That first act gets about 
 
 ## What's proved
 
-These hold for any props, on every tick that finishes. That no tick panics is only tested.
+These hold for any props. What's said of later ticks holds until you next change the props.
 
-- A tumbler who jumps by choice lands on a platform or the seesaw without clipping a hoop, unless
-  you change the props in the meantime. The geometry of what counts as a clip is only tested, and
-  so is that they do jump when they can.
-- A routine that's judged endless returns to exactly the same state after each lap, forever, and
-  nobody lands in the net. That a loop gets noticed, and that somebody flies in it, is only tested.
-- A miss starts a fall, which goes straight down and ends in the net.
-- A rider is thrown upward when somebody lands on the seesaw's other end, and otherwise stays put.
-  How high is only tested.
-- A tick with more bodies aloft or more hoops cleared, and no fewer of the other, earns more
-  applause. Counting the hoops is only tested.
-- Props never overlap each other, the ladder or the seesaw, and a refused edit leaves the act as it
-  was.
+- **No panics.** A tick, an edit and drawing the page never panic, unless memory runs out or a count
+  such as the applause reaches 2^56. Ticks and edits always finish. Reading the keys, the help
+  dialog and the terminal library's event loop are only tested.
+- **Leaps.** A tumbler who jumps by choice clips no hoop, and lands on the predicted platform or the
+  predicted end of the seesaw, on the predicted tick. Nobody falls through a platform or the board
+  unless they've clipped a hoop. That they do jump when they can, which safe arc they choose, and
+  that a rider is there to be thrown are only tested.
+- **Hoops.** Only a body whose waist comes within a hoop's rim clears or clips it, and one who flies
+  in can't fly out again with neither. They clear it just when their path is at least 45 degrees off
+  its plane. The hoop's angle on each tick, and the moment in a pass that's judged, are only tested.
+- **The seesaw.** A tumbler rides the end on whose side of the pivot they came down. A rider is
+  thrown up and outward when somebody lands on the other end, and otherwise stays put. How high is
+  only tested.
+- **Misses.** A miss starts a fall, which goes straight down and ends in the net, where it counts as
+  one fall. Nobody gets down to the floor except out of the net or by a rope. A miss takes a clipped
+  hoop or a touch of the net, but where the net's sides are is only tested.
+- **Verdicts.** A routine that's judged endless returns to exactly the same state after each lap,
+  forever. Somebody flies in it, and nobody is ever falling or in the net. In a stalled one nobody
+  flies, and in one with falls somebody really is in the net. Every loop gets its verdict within 48
+  ticks of coming around, and every lap has the same applause, hoops and falls as the one that was
+  judged. That the lap is the shortest one is only tested.
+- **Applause.** The total is the sum of what each tick earned, from the bodies that were flying and
+  the hoops that they cleared on that tick. More of either, and no fewer of the other, earns more.
+  The exact formula and the rating are only tested.
+- **Edits.** Every edit withdraws the verdict, and no other key for the cursor or the props does.
+  Whoever loses their platform falls into the net, and nobody else is moved. Props never overlap
+  each other, the ladder or the seesaw. A prop is added whenever there's room, removing takes just
+  the one under the cursor, and a refused edit changes only the message. Each prop's size, and what
+  turning or carrying does to it, are only tested.
+- **The screen.** The header is given the true total of applause, and the verdict's text begins with
+  "★ ENDLESS" just when the routine is endless. Where those go, and all else that's drawn, is only
+  tested.
 
-That nobody leaves the tent is part of a position's type, and is checked as the program runs wherever
-the compiler can't prove it. Queuing, the choice among safe arcs, the keys and the screen are only
-tested.
+That nobody leaves the tent is part of a position's type, so it follows from the lack of panics.
+Queuing, the cues and which key does what are only tested.
 
 ## The code
 
@@ -57,7 +76,7 @@ tested.
 | ring, rigging | The ring's measurements, and the props |
 | motion, hoops, seesaw, flight | The physics, in whole numbers, and predicting an arc |
 | troupe, leap, act | The tumblers, their decision to jump, and one tick of the whole act |
-| rules | What's proved of each tick |
-| applause, routine | Scoring, and noticing a loop |
+| applause, tally, routine | Scoring, adding up a stretch of the act, and noticing a loop |
+| rules, future, verdicts | What's proved of each tick, of many ticks, and of each kind of loop |
 | app, view, main | The player's commands, the keys and the terminal |
 | drawing, scenery, figures, picture, scoreboard | What the screen shows |

@@ -45,3 +45,20 @@ test "a lap is the shortest way back to the same scene, and its tally is what ha
   expect lap.falls == falls and lap.hoops == hoops
   expect (lap.verdict() == :endless) == (has_flown and falls == 0)
 }
+
+test "an act that has piled everybody onto the seesaw goes on once its props are taken away" {
+  props = [
+    trampoline(21, 5, :rightward),
+    trampoline(57, 6, :rightward),
+    trampoline(54, 3, :leftward),
+  ]
+  var routine = Routine.new(rig_of(props), Scene.opening())
+  while routine.scene.activities != [:riding(:left); 4] {
+    expect routine.lap is none
+    _ = routine.tick()
+  }
+
+  routine.change_rig(Rig.new())
+  for _ in 0..500 { _ = routine.tick() }
+  expect routine.tally.applause > 0
+}

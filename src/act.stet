@@ -91,6 +91,11 @@ pub fn Scene.next(self, rig: Rig) -> Scene {
 
   claim every tumbler: Tumbler { rules.is_thrown_by_landings(self, result, tumbler) }
 
+  // The whole troupe never stays on the seesaw, where no edit could get them going again.
+  claim any tumbler: Tumbler {
+    @activity(tumbler) is not :riding(_) or result.activity(tumbler) is not :riding(_)
+  }
+
   var activities = @activities
   for index, tumbler in Tumbler.all { activities[index] = @next_activity(rig, tumbler) }
   prove every lander: Tumbler {

@@ -82,6 +82,32 @@ test "the act carries on after landings on both ends at once" {
   expect run(next, Rig.new(), 180).activity(:otto) != :riding(:right)
 }
 
+test "in a bare ring everybody gets to take off again, wherever the troupe was left" {
+  places: List<Activity> = [
+    :riding(:left),
+    :riding(:right),
+    about_to_land(:left),
+    about_to_land(:right),
+    :waiting(Stance { perch: ring.ladder_top, cues_waited: leap.patience }),
+    :sliding(Point { x: 968, y: 160 }),
+    resting,
+  ]
+
+  start = [each(places), each(places), each(places), each(places)]
+  var scene = Scene { phase: 0, activities: start }, grounded = Set.of(Tumbler.all)
+  for _ in 0..1000 {
+    next = scene.next(Rig.new())
+    grounded.retain(tumbler => {
+      scene.activity(tumbler) is :flying(_, _) or next.activity(tumbler) is not :flying(_, _)
+    })
+
+    if grounded.is_empty() { break }
+    scene = next
+  }
+
+  expect grounded.is_empty()
+}
+
 test "a stranded tumbler slides down a rope and goes back to the ladder" {
   corner = platform(74, 2)
   stranded = Activity.waiting(Stance { perch: corner.cell })

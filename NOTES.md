@@ -19,13 +19,15 @@
 6. Props never overlap, and an edit that's refused changes nothing.
 7. Any edit withdraws the verdict, and whoever loses their platform to it ends in the net.
 8. No tick, edit or drawing panics, since that would cost the player the act.
+9. The act is never stuck for good. Taking the props away always gets everybody flying again.
 
 ## Other rules that a player would notice
 - A tumbler jumps only on a cue, about twice a second, and from the middle of a platform.
 - A tumbler prefers the arc with the most hoops, and waits up to eight cues for it. One who reached a
   platform by their own leap prefers the seesaw.
 - Nobody jumps for the seesaw unless they expect a rider on its other end. Riders who end up on one
-  end form a tower, and share the next throw's energy.
+  end form a tower, and share the next throw's energy. If all four are on the seesaw, Pip slides
+  down a rope and walks to the ladder.
 - A tumbler with no leap after eight cues slides down a rope and walks to the ladder. On the ladder
   they keep waiting, which can stall the act.
 - Platforms, the ladder's top and the seesaw are safe. A trampoline is safe only if the bounce ends on

@@ -44,8 +44,9 @@ These hold for any props. What's said of later ticks holds until you next change
   in can't fly out again with neither. They clear it just when their path is at least 45 degrees off
   its plane. The hoop's angle on each tick, and the moment in a pass that's judged, are only tested.
 - **The seesaw.** A tumbler rides the end on whose side of the pivot they came down. A rider is
-  thrown up and outward when somebody lands on the other end, and otherwise stays put. How high is
-  only tested.
+  thrown up and outward when somebody lands on the other end. Otherwise they stay put, except that
+  the lightest climbs down if the whole troupe is riding. How high a throw goes, and that a bare ring
+  gets everybody flying again, are only tested.
 - **Misses.** A miss starts a fall, which goes straight down and ends in the net, where it counts as
   one fall. Nobody gets down to the floor except out of the net or by a rope. A miss takes a clipped
   hoop or a touch of the net, but where the net's sides are is only tested.

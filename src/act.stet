@@ -117,6 +117,7 @@ fn Scene.next_activity(self, rig: Rig, tumbler: Tumbler) -> Activity {
     }
     :waiting(stance) => @consider_leap(rig, tumbler, stance)
     :flying(body, launch) => fly_on(rig, @phase, body, launch)
+    :riding(end) if @has_to_climb_down(tumbler) => :sliding(end.seat())
     :riding(end) => @ride(rig, tumbler, end)
     :falling(body) => fall(body)
     :in_net(x, ticks) => if ticks > 0 { :in_net(x, ticks - 1) } else { off_to_ladder(x) }
@@ -220,6 +221,11 @@ fn fly_on(rig: Rig, phase: Phase, body: Body, launch: Launch) -> Activity {
 fn fall(body: Body) -> Activity {
   if body.at.y <= ring.net_height { return :in_net(body.at.x, troupe.recovery_time) }
   :falling(Body { at: body.at, vx: 0, vy: min(body.vy, -1) }.moved())
+}
+
+// With everybody on the seesaw, nobody is left to land on it. The lightest is on top, so they go.
+fn Scene.has_to_climb_down(self, tumbler: Tumbler) -> Bool {
+  tumbler == troupe.lightest and @activities.all(activity => activity is :riding(_))
 }
 
 // Riders who share an end share the energy too.

@@ -17,8 +17,8 @@ test "a platform under each throw makes an endless act that never touches the fl
 }
 
 test "an act in which nobody can jump repeats, but is only stalled" {
-  // Each rider waits for a landing, so it doesn't matter what the rig is.
-  var routine = Routine.new(Rig.new(), Scene { phase: 0, activities: [:riding(:left); 4] })
+  rig = rig_of([trampoline(38, 7)])
+  var routine = Routine.new(rig, watch(rig).scene)
   for _ in 0..47 { _ = routine.tick() }
   expect routine.lap is none  // The hoops' shaft hasn't come around yet.
   _ = routine.tick()

@@ -103,7 +103,8 @@ pub spec fn reaches_floor_gently(before: Activity, after: Activity) -> Bool {
   }
 }
 
-// A rider is thrown up and outward if somebody lands on the other end, and otherwise stays put.
+// A rider is thrown up and outward if somebody lands on the other end. Otherwise they stay put,
+// except that the lightest climbs down if the whole troupe is riding.
 pub spec fn is_thrown_by_landings(before: Scene, after: Scene, tumbler: Tumbler) -> Bool {
   :riding(end) = before.activity(tumbler) else return true
   has_landing = any lander: Tumbler {
@@ -112,8 +113,14 @@ pub spec fn is_thrown_by_landings(before: Scene, after: Scene, tumbler: Tumbler)
       and struck != end
   }
 
+  tops_whole_troupe = every other: Tumbler {
+    before.activity(other) is :riding(_) and tumbler.weight <= other.weight
+  }
+
   if has_landing {
     after.activity(tumbler) is :flying(body, :thrown) and is_throw_from(end, body)
+  } else if tops_whole_troupe {
+    after.activity(tumbler) == :sliding(end.seat())
   } else {
     after.activity(tumbler) == :riding(end)
   }

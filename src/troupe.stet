@@ -12,6 +12,7 @@ pub table Tumbler | title: Str | weight: Weight {
 }
 
 pub const size = Tumbler.all.size
+pub const lightest = Tumbler.pip
 
 // How many ticks it takes to get out of the net.
 pub const recovery_time = 16
@@ -26,7 +27,7 @@ pub type Activity =
   | riding(End)
   | falling(Body)  // After a miss.
   | in_net(X, ticks_left: Recovery)
-  | sliding(Point)  // Down a rope, from a platform that has no safe leap.
+  | sliding(Point)  // Down a rope, from a platform that has no leap or a seesaw that has everybody.
 
 pub fn Activity.position(self) -> Point {
   match self {

@@ -1,12 +1,18 @@
 import ./act { Scene }
+import ./flight
 import ./helpers { hoop, platform, rig_of, trampoline }
+import ./leap
+import ./motion { Body }
 import ./rigging { Prop }
+import ./seesaw { End }
 
-fn verdict_on(props: [Prop]) -> Text {
+fn watch(props: [Prop]) -> Routine {
   var routine = Routine.new(rig_of(props), Scene.opening())
   while routine.lap is none { _ = routine.tick() }
-  verdict_text(routine)
+  routine
 }
+
+fn verdict_on(props: [Prop]) -> Text { verdict_text(watch(props)) }
 
 test "each kind of loop has its own verdict" {
   expect verdict_on([]) == "It repeats every 155.5s, but with 48 falls. Catch every throw!"
@@ -25,4 +31,26 @@ test "an endless routine's line gives its hoops, and doesn't boast if somebody w
     hoop(23, 3, 17),
   ]
   expect verdict_on(props) == "★ ENDLESS ★  13.4s a lap, 3 hoops, 34 applause/s"
+}
+
+test "a stall isn't blamed on safety when there's a safe leap onto the rider's own end" {
+  routine = watch([trampoline(38, 7)])
+  expect routine.lap?.verdict() == :stalled
+  expect ends_in_reach(routine, :otto).has(routine.scene.low_end())
+  expect not verdict_text(routine).contains("nobody has a safe leap")
+}
+
+// The ends of the seesaw that a waiting tumbler could land on, by any takeoff on any of their cues.
+fn ends_in_reach(routine: Routine, tumbler: Tumbler) -> Set<End> {
+  :waiting(stance) = routine.scene.activity(tumbler) else panic("they aren't waiting")
+  var ends = Set<End>()
+  for cue in Int(tumbler)..48 by 12 {
+    for i in 0..84 {
+      takeoff = Body { at: leap.mark(stance.perch), vx: i / 4 - 10, vy: 4 + i % 4 * 4 }
+      arc = flight.predict(routine.rig, cue + 1, takeoff)
+      if arc?.ending is some(:seesaw(end, _)) { ends.add(end) }
+    }
+  }
+
+  ends
 }

@@ -1,14 +1,14 @@
 import ./act { Scene }
 import ./flight
-import ./helpers { hoop, platform, rig_of, trampoline }
+import ./helpers { hoop, platform, random_rig, rig_of, rig_of_those_that_fit, trampoline }
 import ./leap
 import ./motion { Body }
 import ./rigging { Prop }
 import ./seesaw { End }
 
-fn watch(props: [Prop]) -> Routine {
+fn watch(props: [Prop], limit: Int = 20_000) -> Routine {
   var routine = Routine.new(rig_of(props), Scene.opening())
-  while routine.lap is none { _ = routine.tick() }
+  while routine.lap is none and routine.tally.ticks < limit { _ = routine.tick() }
   routine
 }
 
@@ -38,6 +38,22 @@ test "a stall isn't blamed on safety when there's a safe leap onto the rider's o
   expect routine.lap?.verdict() == :stalled
   expect ends_in_reach(routine, :otto).has(routine.scene.low_end())
   expect not verdict_text(routine).contains("nobody has a safe leap")
+}
+
+test "in any stall, the line names the way that's really blocked" (seed: u64) {
+  // Few rigs stall without this trampoline.
+  rig = rig_of_those_that_fit([trampoline(38, 7)] + random_rig(seed).props)
+  routine = watch(rig.props, limit: 1000)
+  if routine.lap?.verdict() != :stalled { return }
+
+  waiting = Tumbler.all.filter(tumbler => routine.scene.activity(tumbler) is :waiting(_))
+  expect not waiting.is_empty()
+  for tumbler in waiting {
+    expect routine.scene.activity(tumbler).position() == leap.mark(ring.ladder_top)
+    expect not ends_in_reach(routine, tumbler).has(routine.scene.low_end().other())
+  }
+
+  expect verdict_text(routine).contains("from the ladder to the seesaw's high end")
 }
 
 // The ends of the seesaw that a waiting tumbler could land on, by any takeoff on any of their cues.

@@ -80,7 +80,7 @@ fn verdict_text(routine: Routine) -> Text {
     else return "No repeat yet: {falls(routine.tally)} in {seconds(routine.tally)} on these props."
 
   match lap.verdict() {
-    :stalled => "The act has stalled, since nobody has a safe leap."
+    :stalled => "The act has stalled. Clear a way from the ladder to the seesaw's high end."
     :has_falls => "It repeats every {seconds(lap)}, but with {falls(lap)}. Catch every throw!"
     :endless => {
       feat = if lap.ticks_on_floor == 0 { ", never touches the floor" } else { "" }

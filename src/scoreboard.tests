@@ -16,7 +16,8 @@ fn verdict_on(props: [Prop]) -> Text { verdict_text(watch(props)) }
 
 test "each kind of loop has its own verdict" {
   expect verdict_on([]) == "It repeats every 155.5s, but with 48 falls. Catch every throw!"
-  expect verdict_on([trampoline(38, 7)]) == "The act has stalled, since nobody has a safe leap."
+  expect verdict_on([trampoline(38, 7)])
+    == "The act has stalled. Clear a way from the ladder to the seesaw's high end."
   expect verdict_on([platform(23, 3), platform(57, 3)])
     == "★ ENDLESS ★  13.4s a lap, 0 hoops, 147 applause/s, never touches the floor"
 }

@@ -48,6 +48,11 @@ test "the same fall clears a hoop or clips it, by when it starts" {
   expect drop(props, 60, phase: 4)?.ending == :miss
 }
 
+test "a throw that peaks inside a hoop, on one way through it, clears one hoop" {
+  throw = Body { at: Point { x: 548, y: 196 }, vx: -4, vy: 17 }
+  expect predict(rig_of([hoop(29, 10, lead: 24)]), 29, throw)?.hoops == 1
+}
+
 test "a level trampoline keeps a body's drift and its speed, but never bounces it feebly" {
   (speed, rebound) = each((5, 18), (18, 18), (27, 27))
   body = Body { at: Point { x: 968, y: 193 }, vx: 3, vy: -speed }

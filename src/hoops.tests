@@ -63,6 +63,42 @@ test "no arc gets inside a hoop's rim and out again without being judged" {
   }
 }
 
+test "a visit to a hoop counts once for each way that it goes through, wherever the arc peaks" {
+  (lead, vx) = (6 * each(0..8), each(-10..=10))
+  prop = hoop(60, 8, lead)
+  for right in -60..=60 by 5 {
+    for above in -50..=90 {
+      // It rises for 17 ticks, by 153 units.
+      var body = Body { at: Point { x: 968 + right - 17 * vx, y: 240 + above - 153 }, vx, vy: 17 }
+      var ways = Set<Bool>(), cleared = 0
+      for tick in 0..36 {
+        next = body.moved()
+        met = passage(prop, tick, body, next)
+        if met is :clipped { break }
+        if met is :cleared { cleared += 1 }
+        if could_clip(body, next) { ways.add(is_going_in_at_back(body, lead + tick)) }
+        if not is_inside(next) {
+          expect (right, above, cleared) == (right, above, ways.size)
+          (ways, cleared) = (Set(), 0)
+        }
+
+        body = next
+      }
+    }
+  }
+}
+
+// Whether a hoop in cell (60, 8) has to be open on this step. Every path clips at one of these.
+fn could_clip(before: Body, after: Body) -> Bool {
+  [0, 16, 32].any(phase => passage(hoop(60, 8), phase, before, after) is :clipped)
+}
+
+// A hoop's back is the face that was underneath before it turned for this many ticks.
+fn is_going_in_at_back(body: Body, ticks: Int) -> Bool {
+  angle = pi * F64(ticks) / 48.0
+  F64(body.vy) * angle.cos() > F64(body.vx) * angle.sin()
+}
+
 // Whether a body's waist is inside the rim of a hoop in cell (60, 8).
 fn is_inside(body: Body) -> Bool {
   (body.at.x - 968).pow(2) + (body.at.y - 240).pow(2) <= 48 * 48

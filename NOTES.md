@@ -34,8 +34,8 @@
   one of those, within 12 seconds of the takeoff.
 - A throw isn't a choice. It always goes outward, and may clip a hoop or miss.
 - A hoop is open to a path that's at least 45 degrees off its plane. It judges a body whose waist is
-  within its rim, on each approach to its middle. So an arc that peaks inside a hoop can be judged,
-  and applauded, both on the way up and on the way down.
+  within its rim, on each approach to its middle. So an arc that peaks inside a hoop can clip it on
+  the way up or on the way down. It counts twice only if it goes through one way and then back.
 - Tumblers pass each other in the air, and pass surfaces on the way up. One who clips a hoop, hits
   the side of the tent or has their platform moved drops straight into the net, past any props.
 - After an edit the act goes on from where it was, so the same props can settle into different loops.

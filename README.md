@@ -41,8 +41,9 @@ These hold for any props. What's said of later ticks holds until you next change
   unless they've clipped a hoop. That they do jump when they can, which safe arc they choose, and
   that a rider is there to be thrown are only tested.
 - **Hoops.** Only a body whose waist comes within a hoop's rim clears or clips it, and one who flies
-  in can't fly out again with neither. They clear it just when their path is at least 45 degrees off
-  its plane. The hoop's angle on each tick, and the moment in a pass that's judged, are only tested.
+  in can't fly out again with neither. They clear it only if their path is at least 45 degrees off
+  its plane at a moment that's judged, and clip it if it isn't. The hoop's angle on each tick, which
+  moments are judged, and that a pass counts just once are only tested.
 - **The seesaw.** A tumbler rides the end on whose side of the pivot they came down. A rider is
   thrown up and outward when somebody lands on the other end. Otherwise they stay put, except that
   the lightest climbs down if the whole troupe is riding. How high a throw goes, and that a bare ring

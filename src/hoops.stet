@@ -9,6 +9,10 @@ import ./ring { Cell }
 
 pub const radius = 48
 
+// In ticks. A body that rises from the bottom of a hoop to its top and drops back takes the
+// longest.
+const longest_visit = 30
+
 // From a hoop's middle to its rim.
 pub data Spoke { x: i8, y: i8 }
 
@@ -28,8 +32,8 @@ pub fn spoke(lead: Phase, phase: Phase) -> Spoke { spokes[(lead + phase) % hoop_
 
 pub type Passage = apart | cleared | clipped
 
-// What a prop does to a body that moves from `before` to `after` in one tick. A hoop judges each
-// pass once, when the body's waist is closest to its middle, or else as it leaves.
+// What a prop does to a body that moves from `before` to `after` in one tick. A hoop has to be
+// open at the end of each approach to its middle, and is cleared once for each pass through it.
 pub fn passage(prop: Prop, phase: Phase, before: Body, after: Body) -> Passage {
   // Only a hoop is cleared or clipped, and only by a body whose waist comes within its rim.
   claim if result is not :apart {
@@ -40,17 +44,60 @@ pub fn passage(prop: Prop, phase: Phase, before: Body, after: Body) -> Passage {
     (result is :cleared) == is_45_degrees_off(spoke(lead, phase), before)
   }
 
+  // A closed hoop lets nobody by.
+  claim if prop.kind is :hoop(lead) and ends_approach(prop.cell, before, after) {
+    (result is :clipped) == not is_45_degrees_off(spoke(lead, phase), before)
+  }
+
   // Whoever flies in is due to be judged, and can't get out again until they have been.
   claim if prop.kind is :hoop(_)
       and result is :apart
       and (flies_into(prop.cell, before, after) or is_due(before, prop.cell)) {
-    is_due(after, prop.cell) and is_in_reach(after, prop.cell)
+    is_due_before_leaving(after, prop.cell, longest_visit)
   }
 
   :hoop(lead) = prop.kind else return :apart
-  if not is_within(before, prop.cell) and not is_within(after, prop.cell) { return :apart }
-  if not is_nearing(before, prop.cell) or is_due(after, prop.cell) { return :apart }
-  if is_open(spoke(lead, phase), before) { :cleared } else { :clipped }
+  if not ends_approach(prop.cell, before, after) { return :apart }
+  if not is_open(spoke(lead, phase), before) { return :clipped }
+  if pass_goes_on(prop.cell, lead, phase, before, after) { :apart } else { :cleared }
+}
+
+// An approach ends when the body's waist is closest to the hoop's middle, or else as it leaves.
+fn ends_approach(hoop: Cell, before: Body, after: Body) -> Bool {
+  (is_within(before, hoop) or is_within(after, hoop))
+    and is_nearing(before, hoop)
+    and not is_due(after, hoop)
+}
+
+// An arc that peaks inside a hoop can approach its middle twice. That's all one pass, unless the
+// second approach goes back through the hoop the other way.
+fn pass_goes_on(hoop: Cell, lead: Phase, phase: Phase, before: Body, after: Body) -> Bool {
+  claim if result { is_due_before_leaving(after, hoop, longest_visit) }
+
+  var flier = after, now = turned(phase)
+  for tick in 0..longest_visit {
+    invariant if is_due_before_leaving(flier, hoop, longest_visit - tick) {
+      is_due_before_leaving(after, hoop, longest_visit)
+    }
+
+    if not is_within(flier, hoop) { break }
+    if ends_approach(hoop, flier, flier.moved()) {
+      // Each time that the spokes start over, they point to the opposite side of the rim.
+      has_flipped = (lead + now) % hoop_period < (lead + phase) % hoop_period
+      way = speed_across(spoke(lead, phase), before).sign()
+      return speed_across(spoke(lead, now), flier).sign() == if has_flipped { -way } else { way }
+    }
+
+    flier = flier.moved()
+    now = turned(now)
+  }
+
+  false
+}
+
+spec fn is_due_before_leaving(body: Body, hoop: Cell, ticks: Int) -> Bool {
+  is_in_reach(body, hoop)
+    and (is_due(body, hoop) or (ticks > 0 and is_due_before_leaving(body.moved(), hoop, ticks - 1)))
 }
 
 spec fn is_in_reach(body: Body, hoop: Cell) -> Bool {
@@ -89,7 +136,7 @@ fn is_nearing(body: Body, hoop: Cell) -> Bool {
 fn is_open(rim: Spoke, body: Body) -> Bool {
   claim result == is_45_degrees_off(rim, body)
 
-  across = body.vx * rim.y - body.vy * rim.x
+  across = speed_across(rim, body)
   along = body.vx * rim.x + body.vy * rim.y
 
   // These are the sine and the cosine, each times both lengths.
@@ -98,6 +145,9 @@ fn is_open(rim: Spoke, body: Body) -> Bool {
   proof squares_keep_order(across, along)
   across.abs() >= along.abs()
 }
+
+// How fast a body crosses a hoop's plane, times the radius. The sign says which way.
+fn speed_across(rim: Spoke, body: Body) -> Int { body.vx * rim.y - body.vy * rim.x }
 
 proof fn squares_keep_order(a: Int, b: Int) {
   claim (a.abs() >= b.abs()) == (square(a) >= square(b))

@@ -37,9 +37,9 @@ These hold for any props. What's said of later ticks holds until you next change
   such as the applause reaches 2^56. Ticks and edits always finish. Reading the keys, the help
   dialog and the terminal library's event loop are only tested.
 - **Leaps.** A tumbler who jumps by choice clips no hoop, and lands on the predicted platform or the
-  predicted end of the seesaw, on the predicted tick. Nobody falls through a platform or the board
-  unless they've clipped a hoop. That they do jump when they can, which safe arc they choose, and
-  that a rider is there to be thrown are only tested.
+  predicted end of the seesaw, on the predicted tick. No flier drops through a platform, a
+  trampoline or the board unless they've clipped a hoop, and only a trampoline bounces them. That
+  they do jump when they can, which safe arc they choose, and how high they bounce are only tested.
 - **Hoops.** Only a body whose waist comes within a hoop's rim clears or clips it, and one who flies
   in can't fly out again with neither. They clear it only if their path is at least 45 degrees off
   its plane at a moment that's judged, and clip it if it isn't. The hoop's angle on each tick, which

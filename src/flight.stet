@@ -58,6 +58,31 @@ pub fn fly(rig: Rig, phase: Phase, body: Body) -> Move {
     }
   }
 
+  // Nor through a trampoline, and nothing else bounces them.
+  claim every prop in rig.props {
+    if prop.kind is :trampoline(_)
+        and drops_onto(prop.cell, rigging.reach(prop.kind), body)
+        and not clips_a_hoop(rig, phase, body, result.body) {
+      result.is_bounce and result.body.at.y == prop.cell.top()
+    }
+  }
+
+  claim if result.is_bounce {
+    result.ending is none and result.body.vy > 0 and any prop in rig.props {
+      prop.kind is :trampoline(_) and drops_onto(prop.cell, rigging.reach(prop.kind), body)
+    }
+  }
+
+  // Otherwise a body flies freely. It always does inside a hoop, which `passage` relies on.
+  claim if result.ending is none and not result.is_bounce { result.body == body.moved() }
+  claim every prop in rig.props {
+    if prop.kind is :hoop(_)
+        and (hoops.is_in_reach(result.body, prop.cell)
+          or hoops.is_in_reach(body.moved(), prop.cell)) {
+      result.body == body.moved()
+    }
+  }
+
   // Nobody gets below the net, and reaching it is a miss. Nothing but a hoop or the net is one.
   claim result.body.at.y >= ring.net_height
   claim if result.body.at.y == ring.net_height { result.ending == :miss }

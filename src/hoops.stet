@@ -100,7 +100,15 @@ spec fn is_due_before_leaving(body: Body, hoop: Cell, ticks: Int) -> Bool {
     and (is_due(body, hoop) or (ticks > 0 and is_due_before_leaving(body.moved(), hoop, ticks - 1)))
 }
 
-spec fn is_in_reach(body: Body, hoop: Cell) -> Bool {
+pub spec fn is_in_reach(body: Body, hoop: Cell) -> Bool {
+  // These spare other proofs the squares.
+  claim if result {
+    (body.at.x - hoop.middle_x()).abs() <= radius
+      and (body.waist_y() - hoop.middle_y()).abs() <= radius
+  }
+
+  claim if result and body.waist_y() == hoop.middle_y() + radius { body.at.x == hoop.middle_x() }
+
   square(body.at.x - hoop.middle_x()) + square(body.waist_y() - hoop.middle_y()) <= square(radius)
 }
 
@@ -108,7 +116,11 @@ spec fn flies_into(hoop: Cell, before: Body, after: Body) -> Bool {
   not is_in_reach(before, hoop)
     and is_in_reach(after, hoop)
     and after.at.x == before.at.x + before.vx
-    and after.at.y == before.at.y + before.vy
+    and (after.at.y == before.at.y + before.vy or hits_roof_above(hoop, before, after))
+}
+
+spec fn hits_roof_above(hoop: Cell, before: Body, after: Body) -> Bool {
+  after == before.moved() and after.at.y == ring.roof and hoop.top() <= ring.roof
 }
 
 // The cosine of the angle between the path and the rim, squared, is at most a half.

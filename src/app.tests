@@ -26,6 +26,21 @@ test "a carried prop follows the cursor, and stops at an obstacle" {
   expect state.routine.rig.props == [platform(51, 3)]
 }
 
+test "carrying a prop keeps its setting, and leaves the other props alone" {
+  prop = each(platform(60, 9), trampoline(60, 9, each(rigging.Tilt.all)), hoop(60, 9, lead: 18))
+  state = after([:add(:platform), :move(0, 4), :add(prop.kind), :grab_or_release, :move(3, 2)])
+  expect state.routine.rig.props == [platform(57, 3), prop]
+}
+
+test "turning goes through all of a prop's settings, and back to the first" {
+  (kind, settings) = each((Kind.trampoline(:level), 3), (Kind.hoop(0), 8))
+  var state = after([:add(kind)])
+  for turns in 1..=settings {
+    state.obey(:turn)
+    expect (state.selected()?.kind == kind) == (turns == settings)
+  }
+}
+
 test "taking a platform away drops whoever is on it into the net" {
   var state = after([:add(:platform)])
   while state.routine.scene.activity(:pip) is not :waiting(_) { state.tick() }

@@ -1,4 +1,5 @@
 import ./rigging { hoop_period }
+import ./seesaw { End }
 
 // The cells of the hoop that `with_hoop` hangs, which are far from any flight.
 fn hoop_on_screen(state: App) -> List<List<Char>> {
@@ -21,4 +22,29 @@ test "a hoop is drawn at the angle that it judges by, which is its lead plus the
   expect turned == hoop_on_screen(with_hoop(ticks, 0))
   expect turned != hoop_on_screen(with_hoop(0, 0))
   expect hoop_on_screen(with_hoop(hoop_period - ticks, ticks)) == hoop_on_screen(with_hoop(0, 0))
+}
+
+fn glyph_at(picture: Frame, column: Int, row: Int) -> Char {
+  picture.text().lines()[ring.rows - 1 - row].pad_end(80).char_list()[column]
+}
+
+test "a flier is drawn where they are, and the board tips toward them when they land" {
+  var state = App.new(), ticks_aloft = 0
+  while state.routine.scene.activity(:greta) != :riding(:left) {
+    expect ends_drawn_low(state) == [:right]
+    state.single_step()
+    :flying(body, _) = state.routine.scene.activity(:greta) else continue
+    (picture, column, row) = (draw(state), body.at.x / 16, (body.at.y + 16) / 32)
+    expect [(0, 1), (-1, 0), (0, 0), (1, 0)].any(
+      ((right, up)) => glyph_at(picture, column + right, row + up) == '@'
+    )
+    ticks_aloft += 1
+  }
+
+  expect ticks_aloft > 20 and ends_drawn_low(state) == [:left]
+}
+
+fn ends_drawn_low(state: App) -> List<End> {
+  picture = draw(state)
+  End.all.filter(end => glyph_at(picture, end.seat().x / 16, ring.seesaw_pivot.row - 1) != ' ')
 }

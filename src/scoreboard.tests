@@ -34,6 +34,23 @@ test "an endless routine's line gives its hoops, and doesn't boast if somebody w
   expect verdict_on(props) == "★ ENDLESS ★  13.4s a lap, 3 hoops, 34 applause/s"
 }
 
+test "only an endless routine gets the gold banner" {
+  (prop, verdict) = each(
+    (platform(34, 8), tally.Verdict.endless),
+    (trampoline(38, 7), tally.Verdict.stalled),
+    (hoop(70, 15), tally.Verdict.has_falls),
+  )
+
+  var state = App.new(), frame = Frame.new((columns, 1))
+  state.obey(:move(i8(prop.cell.column - 57), i8(prop.cell.row - 3)))
+  state.obey(:add(prop.kind))
+  while state.routine.lap is none { state.single_step() }
+  expect state.routine.lap?.verdict() == verdict
+  draw_verdict(edit frame, 0, state)
+  is_gold = frame.runs()[0].any(run => run.style.background == Ink.night.on(:gold).background)
+  expect is_gold == (verdict == :endless)
+}
+
 test "a stall isn't blamed on safety when there's a safe leap onto the rider's own end" {
   routine = watch([trampoline(38, 7)])
   expect routine.lap?.verdict() == :stalled

@@ -42,6 +42,21 @@ test "keys move the cursor and place props" {
   expect player.screen.contains("╞═»»»═╡")
 }
 
+test "each direction has an arrow, a letter and a capital that goes further" {
+  (keys, right, up) = each(
+    (["\x1b[D", "h", "H"], -1, 0),
+    (["\x1b[C", "l", "L"], 1, 0),
+    (["\x1b[A", "k", "K"], 0, 1),
+    (["\x1b[B", "j", "J"], 0, -1),
+  )
+
+  (key, columns, rows) = each((keys[0], 1, 1), (keys[1], 1, 1), (keys[2], 8, 4))
+  var player = Player.new()
+  player.state.obey(:move(0, 6))
+  player.press(key)
+  expect player.state.cursor == Cell { column: 57 + right * columns, row: 9 + up * rows }
+}
+
 test "the scoreboard counts applause and falls, and the crowd reacts" {
   var player = Player.new()
   expect player.screen.contains("Applause 0 ▯▯▯▯▯▯▯▯▯▯") and player.screen.contains(".o. .o.")

@@ -7,6 +7,17 @@
   end in the net, leaves the player something to make.
 - **Does "clears the hoops" mean every hoop in the ring?** It's taken to mean every hoop that the arc
   meets. Otherwise one hoop in a far corner would stop the whole act.
+- **Is a hop up through a hoop and back down one hoop or two?** It counts as two, even if the body
+  never leaves the rim. Counting each visit once would about halve the rating of the act in
+  README.md, which would no longer always be endless.
+- **Is a body that only grazes an open hoop through it?** It's applauded if its waist comes within
+  the rim at an open angle, even if it never crosses the hoop's plane. Asking for a crossing would
+  take away about one cleared hoop in nine.
+- **Must every leap onto the seesaw throw somebody?** A tumbler allows for those who are in the air,
+  but not for throws that are yet to happen. If a trampoline sends one of those back to the board
+  first, the leap ends safely in a tower. To avoid that they'd have to foresee the whole act.
+- **Should a tumbler who is stuck on the ladder jump onto the rider's own end?** They keep waiting,
+  and the act is reported as stalled. Jumping would be safe, but would throw nobody.
 
 ## Rules that must always hold
 1. A tumbler jumps by choice only when the arc clips no hoop and ends on something safe. Unless I
@@ -38,6 +49,9 @@
   the way up or on the way down. It counts twice only if it goes through one way and then back.
 - Tumblers pass each other in the air, and pass surfaces on the way up. One who clips a hoop, hits
   the side of the tent or has their platform moved drops straight into the net, past any props.
+- A hoop sees a body only where it is on each tick, so a fast one can shave the rim between two.
+- The roof turns a body back, and that isn't a miss.
+- Tumblers queue for a platform's middle, but one who lands right on it may wait beside the first.
 - After an edit the act goes on from where it was, so the same props can settle into different loops.
-- An endless routine needn't use every tumbler or the seesaw. It just earns less.
+- An endless routine needn't use every tumbler or the seesaw. Bouncing forever is enough.
 - The ladder and the seesaw can't be moved, and nothing is saved when the program ends.

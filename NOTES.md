@@ -1,23 +1,7 @@
 # Notes
 
 ## Open questions
-- **Is a loop with a fall in it endless?** The ring has finitely many states, so every act repeats
-  sooner or later, even one in which everybody stands still. The program reports each kind of loop,
-  but calls it *endless* only if somebody flies and nobody falls. So the opening act, whose throws
-  end in the net, leaves the player something to make.
-- **Does "clears the hoops" mean every hoop in the ring?** It's taken to mean every hoop that the arc
-  meets. Otherwise one hoop in a far corner would stop the whole act.
-- **Is a hop up through a hoop and back down one hoop or two?** It counts as two, even if the body
-  never leaves the rim. Counting each visit once would about halve the rating of the act in
-  README.md, which would no longer always be endless.
-- **Is a body that only grazes an open hoop through it?** It's applauded if its waist comes within
-  the rim at an open angle, even if it never crosses the hoop's plane. Asking for a crossing would
-  take away about one cleared hoop in nine.
-- **Must every leap onto the seesaw throw somebody?** A tumbler allows for those who are in the air,
-  but not for throws that are yet to happen. If a trampoline sends one of those back to the board
-  first, the leap ends safely in a tower. To avoid that they'd have to foresee the whole act.
-- **Should a tumbler who is stuck on the ladder jump onto the rider's own end?** They keep waiting,
-  and the act is reported as stalled. Jumping would be safe, but would throw nobody.
+None.
 
 ## Rules that must always hold
 1. A tumbler jumps by choice only when the arc clips no hoop and ends on something safe. Unless I
@@ -28,11 +12,27 @@
 4. A landing on one end of the seesaw throws whoever stands on the other, and nothing else does.
 5. More hoops cleared, or more bodies aloft, always earns more applause.
 6. Props never overlap, and an edit that's refused changes nothing.
-7. Any edit withdraws the verdict, and whoever loses their platform to it ends in the net.
+7. Any edit withdraws the verdict, and so does bringing an act back. Whoever loses their platform
+   when it's moved or removed ends in the net.
 8. No tick, edit or drawing panics, since that would cost the player the act.
 9. The act is never stuck for good. Taking the props away always gets everybody flying again.
+10. An act that's brought back goes on, tick for tick, exactly as it would have from that moment,
+    even in another run.
+11. However the program or a write ends, the file holds the whole old book or the whole new one.
+12. Nothing in a file can crash the program, or show ★ ENDLESS for an act that isn't.
 
 ## Other rules that a player would notice
+
+### The act
+- Every act repeats sooner or later, and each kind of loop is reported. One is *endless* only if
+  somebody flies and nobody falls, so the opening act isn't.
+- An arc "clears the hoops" if it clears every hoop that it meets. It needn't meet them all.
+- A hop up through a hoop and back down counts as two hoops, even if the body never leaves the rim.
+- A body that grazes an open hoop has cleared it, even if it never crosses the hoop's plane.
+- A leap onto the seesaw needn't throw anybody. A tumbler allows for those who are in the air, but
+  not for throws that are yet to happen, so the leap can end safely in a tower.
+- A tumbler who is stuck on the ladder never jumps onto the rider's own end. They keep waiting, and
+  the act is reported as stalled.
 - A tumbler jumps only on a cue, about twice a second, and from the middle of a platform.
 - A tumbler prefers the arc with the most hoops, and waits up to eight cues for it. One who reached a
   platform by their own leap prefers the seesaw.
@@ -54,4 +54,30 @@
 - Tumblers queue for a platform's middle, but one who lands right on it may wait beside the first.
 - After an edit the act goes on from where it was, so the same props can settle into different loops.
 - An endless routine needn't use every tumbler or the seesaw. Bouncing forever is enough.
-- The ladder and the seesaw can't be moved, and nothing is saved when the program ends.
+- The ladder and the seesaw can't be moved.
+
+### Taking back
+- Bringing an act back ends any carrying, and clears the dotted arcs, the red marks and the meter of
+  recent applause. The total applause, the cursor and the pace stay as they are.
+- Taking back a carry gives the act as it was when the prop was picked up. A carry counts once
+  the prop has been moved, turned or removed, even if it's then put back where it was.
+- A refused edit, or a carry that has changed nothing, isn't taken back and leaves `U` its work.
+- `u` after `U` gives the act from before the edit again, however long the act has run meanwhile.
+- Bringing an act back from the book is one of the 100 edits, and leaves nothing to redo.
+- Edits aren't kept from one run to the next.
+
+### The book
+- A name that's too long, or isn't printable ASCII, is refused and never cut short. The prompt stays
+  open after a refusal. Capitals matter, so "best" is an ordinary name.
+- An act that replaces another is the newest. An act with no props can be kept under a name.
+- When asked for a `y`, Esc closes the book or the prompt, and any other key goes back to it.
+- Best and Last time can't be deleted. Ratings are compared as they're shown, in whole numbers.
+- A signal or a closed terminal isn't a quit, so it leaves Last time as it was.
+
+### The file
+- It has a checksum, so an empty file, or one that was edited by hand, is damaged.
+- The rules also forbid a prop outside the tent or on a fixture, somebody flying or falling below
+  the net, and names that the prompt would refuse.
+- A rating in the file is shown in the book and as "Best N/s" without being earned again.
+- After a failed write, the warning takes the hint's place until a write succeeds. If none has by
+  the end, it's repeated on standard error, and the exit code is the usual one.

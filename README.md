@@ -18,6 +18,7 @@ It looks best in a UTF-8 terminal with 256 colors and at least 80 by 24 characte
 | `m` | Pick up the prop under the cursor, or let go of it |
 | `r` | Aim a trampoline, or shift a hoop's timing |
 | `x` | Remove the prop |
+| `u`, `U` | Take back an edit, or redo it |
 | space, `.`, `f` | Pause, step by one tick, or fast forward |
 | `?`, `q` | Show the help, or quit |
 
@@ -28,6 +29,11 @@ For a first act, type `pHHHHp` to put a platform under each throw, `Kklo` to han
 
 Each tick earns `aloft × (aloft + 100 × hoops cleared)` applause, and there are 25 ticks a second.
 An endless routine is rated by its applause a second. That first act gets about 400. Can you beat it?
+
+An *act* is the props, what every tumbler is doing and where, and how far the hoops have turned.
+`u` brings all of that back as it was just before your last edit, and so on through the last 100.
+Everything from picking a prop up to letting it go is one edit. `U` reverses the last `u`, until you
+make a new edit. An act that's brought back has to earn its verdict again.
 
 ## What's proved
 
@@ -80,5 +86,5 @@ Queuing, the cues and which key does what are only tested.
 | troupe, leap, act | The tumblers, their decision to jump, and one tick of the whole act |
 | applause, tally, routine | Scoring, adding up a stretch of the act, and noticing a loop |
 | rules, future, verdicts | What's proved of each tick, of many ticks, and of each kind of loop |
-| app, view, main | The player's commands, the keys and the terminal |
+| app, edits, view, main | The player's commands, taking them back, the keys and the terminal |
 | drawing, scenery, figures, picture, scoreboard | What the screen shows |

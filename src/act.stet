@@ -36,6 +36,16 @@ pub spec fn Scene.has_footing(self, rig: Rig) -> Bool {
   every tumbler: Tumbler { rules.has_footing(rig, @activity(tumbler)) }
 }
 
+// All that it takes to bring an act back, since its whole future follows from these.
+pub type Act { pub readonly rig: Rig, pub readonly scene: Scene }
+  claim @scene.has_footing(@rig)
+
+pub fn Act.new(take rig: Rig, scene: Scene) -> Act {
+  proved require scene.has_footing(rig)
+
+  Act { rig, scene }
+}
+
 // The scene after the rig has been edited. Anyone whose platform has gone drops into the net.
 pub fn Scene.on_new_rig(self, rig: Rig) -> Scene {
   claim rules.is_after_edit(rig, self, result)

@@ -1,6 +1,7 @@
 // The state of the program, and what the player can do to it. It knows nothing about the screen.
-import ./act { Scene }
+import ./act { Act, Scene }
 import ./applause { Feat }
+import ./edits { Edits, Undone }
 import ./future
 import ./rigging { Kind, Prop, Refusal, Rig }
 import ./ring { Cell }
@@ -15,7 +16,14 @@ const history_ticks = 10 * ticks_per_second
 // A scene, and what happened in the tick that led to it.
 pub data Snapshot { scene: Scene, feat: Feat }
 
-pub type Command = move(right: i8, up: i8) | add(Kind) | turn | remove | grab_or_release
+pub type Command =
+  | move(right: i8, up: i8)
+  | add(Kind)
+  | turn
+  | remove
+  | grab_or_release
+  | take_back
+  | redo
 
 pub table Pace | ticks_per_frame: Int {
   paused       | 0
@@ -34,12 +42,16 @@ pub type App {
   pub readonly cursor: Cell = Cell { column: 57, row: 3 },
   // Whether the prop under the cursor moves with it.
   pub readonly is_carrying: Bool = false,
+  // The act when the carried prop was picked up, until the carry changes something.
+  act_at_pickup: Act? = none,
+  pub readonly edits: Edits = Edits.new(),
   // Why the last command did nothing.
   pub readonly refusal: Refusal? = none,
   pub readonly pace: Pace = :normal,
   pub is_showing_help: Bool = false,
 }
   claim if @is_carrying { @routine.rig.props.any(prop => prop.cell == @cursor) }
+  claim if @act_at_pickup is not none { @is_carrying }
 
 pub fn App.new() -> App { App { routine: Routine.new(Rig.new(), Scene.opening()) } }
 
@@ -116,11 +128,45 @@ pub fn App.obey(edit self, command: Command) {
   claim if @refusal is not none { identical(self, App { ..old self, refusal: @refusal }) }
   claim @applause == old @applause and @best_rating == old @best_rating
 
-  // Every edit withdraws the verdict, and no other command touches the act.
+  // Every edit withdraws the verdict. Only taking back and redoing also touch the act.
   claim if @refusal is none and is_edit(command, old @is_carrying) {
     @routine.is_restart_of(old @routine)
-  } else {
-    identical(@routine, old @routine)
+  } else if command is not :take_back | :redo {
+    identical(@routine, old @routine) and @edits == old @edits
+  }
+
+  // Every edit can be taken back. A whole carry is one, which starts when the prop is picked up.
+  claim if @refusal is none and is_edit(command, old @is_carrying) {
+    @act_at_pickup is none
+      and if not old @is_carrying {
+        @edits.follows(old @edits, (old @routine).act())
+      } else if old @act_at_pickup is some(act) {
+        @edits.follows(old @edits, act)
+      } else {
+        @edits == old @edits
+      }
+  }
+
+  claim if @is_carrying and not old @is_carrying { @act_at_pickup == @routine.act() }
+
+  claim if command is :take_back {
+    if (old @edits.done).last() is some(before) {
+      @has_brought_back(old self, before)
+        and @edits.done + [before] == old @edits.done
+        and @edits.undone == old @edits.undone + [Undone { before, given_up: (old @routine).act() }]
+    } else {
+      @refusal == :nothing_to_take_back
+    }
+  }
+
+  claim if command is :redo {
+    if (old @edits.undone).last() is some(last) {
+      @has_brought_back(old self, last.given_up)
+        and @edits.done == old @edits.done + [last.before]
+        and @edits.undone + [last] == old @edits.undone
+    } else {
+      @refusal == :nothing_to_redo
+    }
   }
 
   // A prop is added just when there's room for it.
@@ -146,8 +192,20 @@ spec fn is_edit(command: Command, is_carrying: Bool) -> Bool {
   match command {
     :add(_) | :turn | :remove => true
     :move(_, _) => is_carrying
-    :grab_or_release => false
+    :grab_or_release | :take_back | :redo => false
   }
+}
+
+// Whether exactly this act is back, with its verdict still to be earned.
+spec fn App.has_brought_back(self, before: App, act: Act) -> Bool {
+  @routine.rig == act.rig
+    and @routine.scene == act.scene
+    and @routine.lap is none
+    and @routine.tally == Tally {}
+    and @history.is_empty()
+    and not @is_carrying
+    and @refusal is none
+    and (@applause, @cursor, @pace) == (before.applause, before.cursor, before.pace)
 }
 
 fn App.attempt(edit self, command: Command) {
@@ -156,23 +214,56 @@ fn App.attempt(edit self, command: Command) {
 
   match command {
     :move(right, up) => @move_cursor(right, up)
-    :add(kind) => @routine.change_rig(@routine.rig.adding(Prop { kind, cell: @cursor }))
+    :add(kind) => {
+      rig = @routine.rig.adding(Prop { kind, cell: @cursor })
+      @record_edit()
+      @routine.change_rig(rig)
+    }
     :turn => {
       prop = @selected() else fail Refusal.nothing_there
-      @routine.change_rig(@routine.rig.without(prop)
-        .adding(Prop { ..prop, kind: prop.kind.turned() }))
+      rig = @routine.rig.without(prop).adding(Prop { ..prop, kind: prop.kind.turned() })
+      @record_edit()
+      @routine.change_rig(rig)
     }
     :remove => {
       prop = @selected() else fail Refusal.nothing_there
-      @routine.change_rig(@routine.rig.without(prop))
+      rig = @routine.rig.without(prop)
+      @record_edit()
+      @routine.change_rig(rig)
       @is_carrying = false
     }
     :grab_or_release => {
       prop = @selected() else fail Refusal.nothing_there
       @cursor = prop.cell
       @is_carrying = not @is_carrying
+      @act_at_pickup = if @is_carrying { @routine.act() } else { none }
+    }
+    :take_back => {
+      act = @edits.take_back(@routine.act()) else fail Refusal.nothing_to_take_back
+      @bring_back(act)
+    }
+    :redo => {
+      act = @edits.redo() else fail Refusal.nothing_to_redo
+      @bring_back(act)
     }
   }
+}
+
+// Call this just before a change to the props, once it can't be refused. Only a carry's first
+// change is recorded.
+fn App.record_edit(edit self) {
+  if not @is_carrying {
+    @edits.record(@routine.act())
+  } else if @act_at_pickup.take() is some(act) {
+    @edits.record(act)
+  }
+}
+
+fn App.bring_back(edit self, act: Act) {
+  @routine = Routine.new(act.rig, act.scene)
+  @history.clear()
+  @is_carrying = false
+  @act_at_pickup = none
 }
 
 // The cursor stops at the edges of the ring.
@@ -184,7 +275,9 @@ fn App.move_cursor(edit self, right: i8, up: i8) {
 
   if @is_carrying {
     prop = @selected() else panic("a carried prop is under the cursor")
-    @routine.change_rig(@routine.rig.without(prop).adding(Prop { ..prop, cell }))
+    rig = @routine.rig.without(prop).adding(Prop { ..prop, cell })
+    @record_edit()
+    @routine.change_rig(rig)
   }
 
   @cursor = cell

@@ -81,3 +81,80 @@ test "nobody stands on thin air, whatever is edited during the act" (steps: List
     }
   }
 }
+
+fn App.run(edit self, ticks: Int) {
+  for _ in 0..ticks { @tick() }
+}
+
+test "a whole carry is taken back at once, to the moment when the prop was picked up" {
+  var state = after([:add(:hoop(0)), :grab_or_release])
+  picked_up = state.routine.act()
+  changes: List<Command> = each([:move(1, 0), :move(-1, 0)], [:turn, :move(0, 1), :turn])
+  ending: List<Command> = each([], [:grab_or_release], [:remove])
+  for command in changes + ending {
+    state.run(7)
+    state.obey(command)
+  }
+
+  state.obey(:take_back)
+  expect state.routine.act() == picked_up and not state.is_carrying
+  state.obey(:take_back)
+  expect state.routine.act() == App.new().routine.act()
+}
+
+test "refused edits and idle carries aren't edits, and leave what there is to redo" {
+  var state = after([:add(:platform), :move(0, 4), :add(:platform), :take_back, :move(0, -4)])
+  idle: List<Command> = each(
+    [:add(:platform)],
+    [:turn],
+    [:grab_or_release],
+    [:grab_or_release, :move(0, -3), :grab_or_release],
+  )
+
+  for command in idle { state.obey(command) }
+  state.obey(:redo)
+  expect state.routine.rig.props.size == 2 and not state.is_carrying
+  for _ in 0..2 { state.obey(:take_back) }
+  expect state.routine.rig.props.is_empty()
+}
+
+test "an edit that was redone is taken back to the same moment as the first time" {
+  var state = App.new()
+  state.run(30)
+  before_edit = state.routine.act()
+  state.obey(:add(:platform))
+  for _ in 0..2 {
+    state.run(50)
+    before_key = state.routine.act()
+    state.obey(:take_back)
+    expect state.routine.act() == before_edit
+    state.run(20)
+    state.obey(:redo)
+    expect state.routine.act() == before_key
+  }
+}
+
+test "the last 100 edits can be taken back and redone, and no more" {
+  var state = after([:add(:hoop(0))]), acts = List<Act>()
+  for _ in 0..120 {
+    state.run(1)
+    acts.push(state.routine.act())
+    state.obey(:turn)
+  }
+
+  acts.push(state.routine.act())
+  for index in reverse 20..120 {
+    state.obey(:take_back)
+    expect state.routine.act() == acts[index]
+  }
+
+  state.obey(:take_back)
+  expect state.refusal == :nothing_to_take_back and state.routine.act() == acts[20]
+  for index in 21..=120 {
+    state.obey(:redo)
+    expect state.routine.act() == acts[index]
+  }
+
+  state.obey(:redo)
+  expect state.refusal == :nothing_to_redo
+}

@@ -17,7 +17,13 @@ pub type Kind =
 
 pub data Prop { kind: Kind, cell: Cell }
 
-pub type Refusal = outside_ring | no_room | nothing_there | cannot_turn
+pub type Refusal =
+  | outside_ring
+  | no_room
+  | nothing_there
+  | cannot_turn
+  | nothing_to_take_back
+  | nothing_to_redo
 
 // The next way to set a prop. A hoop goes through eight settings in its half turn.
 pub fn Kind.turned(self) -> Kind {

@@ -1,5 +1,5 @@
 // The act as it runs on one rig, and the judge that notices when it repeats.
-import ./act { Scene }
+import ./act { Act, Scene }
 import ./applause { Feat }
 import ./future { later }
 import ./rigging { Rig, hoop_period }
@@ -41,6 +41,8 @@ pub fn Routine.new(take rig: Rig, scene: Scene) -> Routine {
 
   Routine { rig, scene, start: proof_only(scene) }
 }
+
+pub fn Routine.act(self) -> Act { Act.new(@rig, @scene) }
 
 // The act goes on from where it is, but what it did on the old rig is no evidence of a loop.
 pub fn Routine.change_rig(edit self, take rig: Rig) {

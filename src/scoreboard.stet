@@ -111,10 +111,12 @@ pub fn draw_hint(edit frame: Frame, row: Int, state: App) {
 }
 
 table refusal_text(refusal: Refusal) -> Str {
-  :outside_ring  => "A prop has to fit inside the tent, above the net."
-  :no_room       => "There's no room for it there."
-  :nothing_there => "None of your props is under the cursor."
-  :cannot_turn   => "A platform doesn't turn."
+  :outside_ring         => "A prop has to fit inside the tent, above the net."
+  :no_room              => "There's no room for it there."
+  :nothing_there        => "None of your props is under the cursor."
+  :cannot_turn          => "A platform doesn't turn."
+  :nothing_to_take_back => "Nothing to take back."
+  :nothing_to_redo      => "Nothing to redo."
 }
 
 table hint(is_carrying: Bool, selected: Kind?) -> Str {

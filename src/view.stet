@@ -7,7 +7,7 @@ import ./picture
 import ./ring { Cell }
 import ./scoreboard
 
-const key_line = "←↑↓→ p platform  t trampoline  o hoop  m move  x remove  f fast  ? help  q quit"
+const key_line = "p/t/o add  m move  x remove  u undo  f fast  ? help  q quit"
 
 const help = """
   A landing on the seesaw throws whoever is on its other end.
@@ -19,6 +19,7 @@ const help = """
   p             add a platform       m      pick up or let go
   t             add a trampoline     r      aim or retime a prop
   o             add a hoop           x      remove a prop
+  u             take back an edit    U      redo it
   space         pause                .      step by one tick
   f             fast forward         q      quit
 
@@ -44,6 +45,8 @@ const editing_keys: List<(Key, Command)> = [
   (:char('r'), :turn),
   (:char('x'), :remove),
   (:char('m'), :grab_or_release),
+  (:char('u'), :take_back),
+  (:char('U'), :redo),
 ]
 
 pub fn show(edit state: App) {

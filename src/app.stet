@@ -1,6 +1,7 @@
 // The state of the program, and what the player can do to it. It knows nothing about the screen.
 import ./act { Act, Scene }
 import ./applause { Feat }
+import ./book { Book, Kept, Rating }
 import ./edits { Edits, Undone }
 import ./future
 import ./rigging { Kind, Prop, Refusal, Rig }
@@ -37,8 +38,7 @@ pub type App {
   pub readonly history: Deque<Snapshot> = Deque(),
   // Since the program started.
   pub readonly applause: Size = 0,
-  // Of all the endless routines so far.
-  pub readonly best_rating: Int? = none,
+  pub readonly book: Book,
   pub readonly cursor: Cell = Cell { column: 57, row: 3 },
   // Whether the prop under the cursor moves with it.
   pub readonly is_carrying: Bool = false,
@@ -53,7 +53,9 @@ pub type App {
   claim if @is_carrying { @routine.rig.props.any(prop => prop.cell == @cursor) }
   claim if @act_at_pickup is not none { @is_carrying }
 
-pub fn App.new() -> App { App { routine: Routine.new(Rig.new(), Scene.opening()) } }
+pub fn App.new(take book: Book = Book.new()) -> App {
+  App { routine: Routine.new(Rig.new(), Scene.opening()), book }
+}
 
 pub fn App.toggle_pace(edit self, pace: Pace) {
   @pace = if @pace == pace { :normal } else { pace }
@@ -90,25 +92,34 @@ spec fn App.has_run(self, before: App, ticks: Int) -> Bool {
 
 fn App.tick(edit self) {
   // Only an endless routine sets a record, and only by beating the old one.
-  claim @best_rating
-    == if @routine.lap is some(lap) and lap.verdict() == :endless {
-      some(max(rating(lap), old @best_rating else 0))
-    } else {
-      old @best_rating
-    }
+  claim @book.best
+    == if @routine.lap is some(lap)
+        and lap.verdict() == :endless
+        and rating(lap) > ((old @book.best)?.rating else -1) {
+          some(Kept { act: @routine.act(), rating: rating(lap) })
+        } else {
+          old @book.best
+        }
+
+  claim @book.named == old @book.named and @book.last_time == old @book.last_time
 
   feat = @routine.tick()
   @history.push_back(Snapshot { scene: @routine.scene, feat })
   if @history.size > history_ticks { @history.pop_front() }
 
   @applause = count_up(@applause, feat.points())
-  if @routine.lap is some(lap) and lap.verdict() == :endless {
-    @best_rating = max(rating(lap), @best_rating else 0)
+  if @endless_rating() is some(earned) and @book.is_beaten_by(earned) {
+    @book.keep_as_best(@routine.act(), earned)
   }
 }
 
+fn App.endless_rating(self) -> Rating? {
+  lap = try @routine.lap
+  if lap.verdict() == :endless { rating(lap) } else { none }
+}
+
 // A lap's applause, in points a second.
-pub fn rating(lap: Tally) -> Int { lap.applause * ticks_per_second / lap.ticks }
+pub fn rating(lap: Tally) -> Rating { lap.applause * ticks_per_second / lap.ticks }
 
 // In points a second, over the last two seconds.
 pub fn App.recent_applause(self) -> Int {
@@ -126,7 +137,7 @@ pub fn App.obey(edit self, command: Command) {
   claim never panics
   claim terminates
   claim if @refusal is not none { identical(self, App { ..old self, refusal: @refusal }) }
-  claim @applause == old @applause and @best_rating == old @best_rating
+  claim @applause == old @applause and @book == old @book
 
   // Every edit withdraws the verdict. Only taking back and redoing also touch the act.
   claim if @refusal is none and is_edit(command, old @is_carrying) {

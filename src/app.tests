@@ -1,4 +1,4 @@
-import ./helpers { hoop, platform, trampoline }
+import ./helpers { hoop, kept, platform, trampoline }
 
 fn after(commands: [Command]) -> App {
   var state = App.new()
@@ -157,4 +157,29 @@ test "the last 100 edits can be taken back and redone, and no more" {
 
   state.obey(:redo)
   expect state.refusal == :nothing_to_redo
+}
+
+// Its verdict, which is 147 applause a second, comes on tick 528.
+fn with_two_platforms(take book: Book) -> App {
+  var state = App.new(book)
+  for command in [Command.add(:platform), :move(-34, 0), :add(:platform)] { state.obey(command) }
+  state
+}
+
+test "Best is the act on the tick of its verdict, unless an older one is at least as good" {
+  older = each(0, 146, 147, 148)
+  var book = Book.new()
+  book.keep_as_best(kept([]).act, older)
+  var state = with_two_platforms(book), fast = with_two_platforms(book)
+  state.run(527)
+  expect state.book == book
+  state.run(1)
+  expect state.book.best
+    == if older < 147 { Kept { act: state.routine.act(), rating: 147 } } else { kept([], older) }
+
+  // Here the verdict comes in the middle of a frame.
+  fast.run(5)
+  fast.toggle_pace(:fast)
+  for _ in 0..50 { fast.run_frame() }
+  expect fast.book == state.book
 }

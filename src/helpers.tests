@@ -1,5 +1,7 @@
 // Short ways to set up a ring in a test.
 import random
+import ./act { Act, Scene }
+import ./book { Kept, Rating }
 import ./rigging { Phase, Prop, Rig, Tilt }
 import ./ring { Cell, Column, Row }
 
@@ -44,4 +46,9 @@ pub fn random_rig(seed: u64) -> Rig {
   }
 
   rig_of_those_that_fit(props)
+}
+
+// These props at the opening scene, as the book would keep them.
+pub fn kept(props: [Prop], rating: Rating? = none) -> Kept {
+  Kept { act: Act.new(rig_of(props), Scene.opening()), rating }
 }

@@ -104,7 +104,7 @@ pub fn draw_hint(edit frame: Frame, row: Int, state: App) {
     put_line(edit frame, row, hint(state.is_carrying, state.selected()?.kind), Ink.wood.on(:night))
   }
 
-  if state.best_rating is some(best) {
+  if state.book.best_rating() is some(best) {
     record = "Best {best}/s "
     frame.put(columns - record.size, row, record, Ink.gold.on(:night))
   }

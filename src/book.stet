@@ -1,0 +1,100 @@
+// The acts that the player has kept, and the two that keep themselves.
+import ./act { Act }
+
+pub const max_named = 30
+pub const max_name_size = 20
+
+const best_name = "Best"
+const last_time_name = "Last time"
+
+// In points a second.
+pub type Rating = Int where it >= 0
+
+// An act has a rating if it had been judged endless when it was kept.
+pub data Kept { act: Act, rating: Rating? }
+
+pub data Entry { name: Text, kept: Kept }
+
+pub type Book {
+  pub readonly best: Kept? = none,
+  pub readonly last_time: Kept? = none,
+  // Newest first.
+  pub readonly named: List<Entry> = [],
+}
+  claim if @best is some(best) { best.rating is not none }
+  claim @named.size <= max_named
+  claim every entry in @named { name_problem(entry.name) is none }
+  claim every i in 0..@named.size {
+    every j in 0..i { @named[i].name != @named[j].name }
+  }
+
+pub type Problem = blank_name | long_name | odd_character | reserved_name | full
+
+pub fn Book.new() -> Book { Book {} }
+
+// In the order that the book lists them.
+pub fn Book.entries(self) -> List<Entry> {
+  var entries = List<Entry>()
+  if @best is some(kept) { entries.push(Entry { name: best_name, kept }) }
+  if @last_time is some(kept) { entries.push(Entry { name: last_time_name, kept }) }
+  entries + @named
+}
+
+pub fn Book.has_named(self, name: Str) -> Bool { @named.any(entry => entry.name == name) }
+
+fn name_problem(name: Str) -> Problem? {
+  if name.is_empty() {
+    :blank_name
+  } else if name.bytes.any(byte => byte is not ' '..='~')
+      or name.starts_with(" ")
+      or name.ends_with(" ") {
+    :odd_character
+  } else if name.size > max_name_size {
+    :long_name
+  } else if name == best_name or name == last_time_name {
+    :reserved_name
+  } else {
+    none
+  }
+}
+
+// Keeps an act as the newest, in place of any that has its name.
+pub fn Book.keep(edit self, take entry: Entry) {
+  claim fails
+    == (name_problem(old entry.name) is not none
+      or (old @named.size == 30 and not (old self).has_named(old entry.name)))
+  claim if fails {
+    self == old self
+  } else {
+    @named == [old entry] + (old @named).filter(other => other.name != old entry.name)
+  }
+
+  claim @best == old @best and @last_time == old @last_time
+
+  if name_problem(entry.name) is some(problem) { fail problem }
+  others = @named.filter(other => other.name != entry.name)
+  if others.size == max_named { fail Problem.full }
+  @named = [entry] + others
+}
+
+pub fn Book.delete(edit self, name: Str) {
+  claim @named == (old @named).filter(entry => entry.name != name)
+  claim @best == old @best and @last_time == old @last_time
+
+  @named.retain(entry => entry.name != name)
+}
+
+pub fn Book.best_rating(self) -> Rating? { @best?.rating }
+
+// A tie keeps the older act.
+pub fn Book.is_beaten_by(self, rating: Rating) -> Bool {
+  @best_rating() is not some(best) or rating > best
+}
+
+pub fn Book.keep_as_best(edit self, take act: Act, rating: Rating) {
+  proved require @is_beaten_by(rating)
+
+  @best = Kept { act, rating }
+}
+
+pub fn Book.keep_as_last_time(edit self, take kept: Kept) { @last_time = kept }

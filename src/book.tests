@@ -1,0 +1,37 @@
+import ./helpers { kept, platform }
+
+fn book_of(names: [Text]) -> Book {
+  var book = Book.new()
+  for name in names { book.keep(Entry { name, kept: kept([]) }) }
+  book
+}
+
+fn Book.names(self) -> List<Text> { @entries().map(entry => copy entry.name) }
+
+test "the book lists Best, Last time, and then the others, newest first" {
+  var book = book_of(["one", "two", "three", "two"])
+  expect book.names() == ["two", "three", "one"]
+  book.keep_as_last_time(kept([platform(57, 3)]))
+  book.keep_as_best(kept([]).act, 0)
+  book.delete(each("Best", "Last time", "four"))
+  book.delete("three")
+  expect book.names() == ["Best", "Last time", "two", "one"]
+}
+
+test "a name is 1 to 20 printable ASCII characters, and not one of the book's own" {
+  expect book_of(["a", "~ !", "best", "Best 2", "x".repeat(20)]).named.size == 5
+  expect book_of([""]) fails :blank_name
+  expect book_of(["x".repeat(21)]) fails :long_name
+  expect book_of([
+    each("★ ENDLESS", "é", "a\tb", "\x1b[2J", "\x7f", " a", "a "),
+  ]) fails :odd_character
+  expect book_of([each("Best", "Last time")]) fails :reserved_name
+}
+
+test "a book of 30 named acts refuses another, but can replace one" {
+  var book = book_of(List.filled_by(30, number => "act {number}"))
+  expect book.keep(Entry { name: "act 30", kept: kept([]) }) fails :full
+  replacement = Entry { name: "act 7", kept: kept([platform(57, 3)]) }
+  book.keep(replacement)
+  expect book.named.size == 30 and book.named[0] == replacement
+}

@@ -1,7 +1,7 @@
 // The state of the program, and what the player can do to it. It knows nothing about the screen.
 import ./act { Act, Scene }
 import ./applause { Feat }
-import ./book { Book, Kept, Rating }
+import ./book { Book, Entry, Kept, Problem, Rating }
 import ./edits { Edits, Undone }
 import ./future
 import ./rigging { Kind, Prop, Refusal, Rig }
@@ -32,6 +32,9 @@ pub table Pace | ticks_per_frame: Int {
   fast         | 12
 }
 
+// The name prompt, which can go on to ask before it replaces an act.
+pub data Prompt { typed: Text = "", problem: Problem? = none, is_confirming: Bool = false }
+
 pub type App {
   pub readonly routine: Routine,
   // Oldest first.
@@ -49,6 +52,7 @@ pub type App {
   pub readonly refusal: Refusal? = none,
   pub readonly pace: Pace = :normal,
   pub is_showing_help: Bool = false,
+  pub prompt: Prompt? = none,
 }
   claim if @is_carrying { @routine.rig.props.any(prop => prop.cell == @cursor) }
   claim if @act_at_pickup is not none { @is_carrying }
@@ -130,6 +134,21 @@ pub fn App.recent_applause(self) -> Int {
 
   points / 2
 }
+
+pub fn App.keep_act(edit self, name: Str) {
+  claim if succeeds {
+    @book.named.first() is some(entry)
+      and entry.name == name
+      and entry.kept.act == @routine.act()
+      and (entry.kept.rating is not none) == (@routine.lap?.verdict() == :endless)
+  }
+
+  claim identical(@routine, old @routine)
+
+  @book.keep(Entry { name, kept: @as_kept() })
+}
+
+fn App.as_kept(self) -> Kept { Kept { act: @routine.act(), rating: @endless_rating() } }
 
 pub fn App.selected(self) -> Prop? { @routine.rig.prop_at(@cursor) }
 

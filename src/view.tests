@@ -11,7 +11,7 @@ fn Player.new(size: (Int, Int) = (80, 24)) -> Player {
 }
 
 fn Player.press(edit self, keys: Str) {
-  @session.send_keys(keys)
+  @session.send_keys(keys, uses_alt: false)
   frame = @session.render((edit provider) => with ui.View = edit provider { show(edit @state) })
   @screen = frame.text()
 }
@@ -221,4 +221,55 @@ test "u and U say when they have nothing to do" {
   player.press("utU")
   expect player.screen.contains("Nothing to redo.")
   expect player.state.routine.rig.props == [trampoline(57, 3)]
+}
+
+fn Player.names(self) -> List<Text> { @state.book.entries().map(entry => copy entry.name) }
+
+test "an act is kept under a name, whose letters aren't commands" {
+  var player = Player.paused()
+  player.press("pHHHHpKklo")
+  player.step(100)
+  act = player.state.routine.act()
+  player.press("s  quick fix. Us?b \r")
+  expect player.names() == ["quick fix. Us?b"] and player.state.book.named[0].kept.act == act
+  expect player.state.routine.act() == act and player.state.pace == :paused
+  expect player.state.prompt is none and not player.session.has_quit()
+}
+
+test "a name that's refused is explained, and the prompt stays open" {
+  (name, message) = each(
+    ("", "can't be blank"),
+    ("   ", "can't be blank"),
+    ("Best", "reserved"),
+    (" Last time ", "reserved"),
+    ("123456789012345678901", "more than 20"),
+    ("★ star", "printable ASCII"),
+  )
+
+  var player = Player.paused()
+  player.press("s{name}\r")
+  expect player.screen.contains(message) and player.names().is_empty()
+  player.press("\x15 12345678901234567890 \r")
+  expect player.names() == ["12345678901234567890"] and player.state.prompt is none
+}
+
+test "replacing a name needs a y" {
+  var player = Player.paused()
+  player.press("sone\rpsone \r")
+  expect player.screen.contains(`Replace "one"?`)
+  answer = each("y", "n", "\r", "q", "\x1b")
+  player.press(answer)
+  expect player.names() == ["one"] and not player.session.has_quit()
+  expect player.state.book.named[0].kept.act.rig.props.is_empty() == (answer != "y")
+  expect player.screen.contains("Name: one") == (answer != "y" and answer != "\x1b")
+}
+
+test "the act waits while a name is asked for, and goes on after Esc" {
+  var player = Player.new()
+  player.press("sone")
+  player.watch(10)
+  expect player.state.routine.tally.ticks == 0
+  player.press("\x1b")
+  player.watch(2)
+  expect player.state.routine.tally.ticks == 2 and player.names().is_empty()
 }

@@ -19,6 +19,7 @@ It looks best in a UTF-8 terminal with 256 colors and at least 80 by 24 characte
 | `r` | Aim a trampoline, or shift a hoop's timing |
 | `x` | Remove the prop |
 | `u`, `U` | Take back an edit, or redo it |
+| `s`, `b` | Keep the act under a name, or open the book of acts |
 | space, `.`, `f` | Pause, step by one tick, or fast forward |
 | `?`, `q` | Show the help, or quit |
 
@@ -34,6 +35,15 @@ An *act* is the props, what every tumbler is doing and where, and how far the ho
 `u` brings all of that back as it was just before your last edit, and so on through the last 100.
 Everything from picking a prop up to letting it go is one edit. `U` reverses the last `u`, until you
 make a new edit. An act that's brought back has to earn its verdict again.
+
+## The book of acts
+
+`s` asks for a name of 1 to 20 printable ASCII characters, and Enter keeps the act under it.
+Replacing a name needs a `y`. The book holds 30 named acts, and also keeps **Best**, which is the
+highest-rated endless act as on the tick of its verdict.
+
+`b` lists them. Up and down choose, Enter brings the act back, which `u` can take back, and `x` then
+`y` deletes a named act. The act waits while the book or the prompt is open, and Esc closes either.
 
 ## What's proved
 
@@ -87,4 +97,5 @@ Queuing, the cues and which key does what are only tested.
 | applause, tally, routine | Scoring, adding up a stretch of the act, and noticing a loop |
 | rules, future, verdicts | What's proved of each tick, of many ticks, and of each kind of loop |
 | app, edits, view, main | The player's commands, taking them back, the keys and the terminal |
+| book, dialogs | The book of acts, and the prompt and the list that use it |
 | drawing, scenery, figures, picture, scoreboard | What the screen shows |

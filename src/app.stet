@@ -35,6 +35,9 @@ pub table Pace | ticks_per_frame: Int {
 // The name prompt, which can go on to ask before it replaces an act.
 pub data Prompt { typed: Text = "", problem: Problem? = none, is_confirming: Bool = false }
 
+// The open book, which can go on to ask before it deletes the selected act.
+pub data Listing { selected: Size = 0, is_confirming: Bool = false }
+
 pub type App {
   pub readonly routine: Routine,
   // Oldest first.
@@ -53,6 +56,7 @@ pub type App {
   pub readonly pace: Pace = :normal,
   pub is_showing_help: Bool = false,
   pub prompt: Prompt? = none,
+  pub listing: Listing? = none,
 }
   claim if @is_carrying { @routine.rig.props.any(prop => prop.cell == @cursor) }
   claim if @act_at_pickup is not none { @is_carrying }
@@ -146,6 +150,18 @@ pub fn App.keep_act(edit self, name: Str) {
   claim identical(@routine, old @routine)
 
   @book.keep(Entry { name, kept: @as_kept() })
+}
+
+pub fn App.delete_act(edit self, name: Str) { @book.delete(name) }
+
+pub fn App.bring_back_from_book(edit self, act: Act) {
+  claim never panics
+  claim @has_brought_back(old self, act) and @book == old @book
+  claim @edits.follows(old @edits, (old @routine).act())
+
+  @refusal = none
+  @edits.record(@routine.act())
+  @bring_back(act)
 }
 
 fn App.as_kept(self) -> Kept { Kept { act: @routine.act(), rating: @endless_rating() } }

@@ -1,9 +1,12 @@
-// The prompt that keeps the act in the book under a name.
+// The prompt that keeps the act under a name, and the list of what the book has.
 import extra/term_ui as ui
-import ./app { App, Prompt }
-import ./book { Problem }
+import ./app { App, Listing, Prompt }
+import ./book { Entry, Problem }
 
 const dialog_width = 64
+
+// A longer list scrolls, so that the lines above and below the ring stay in sight.
+const list_rows = 14
 
 // Shows the prompt, and returns it as it's left, or none once it's closed.
 pub fn ask_for_name(edit state: App, take prompt: Prompt) -> Prompt? {
@@ -46,6 +49,57 @@ table prompt_hint(problem: Problem?) -> Str {
   some(:odd_character) => "A name can only have printable ASCII characters."
   some(:reserved_name) => "That name is reserved for an entry that keeps itself."
   some(:full)          => "The book is full. Replace or delete one of its 30 acts."
+}
+
+// Shows the book, and returns its listing as it's left, or none once it's closed.
+pub fn show_book(edit state: App, take listing: Listing) -> Listing? {
+  var is_open = true
+  entries = state.book.entries()
+  ui.dialog("book", "The book of acts", width: :fixed(dialog_width), () => {
+    rows = min(entries.size, list_rows)
+    listing.selected = ui.list("acts", entries.size, listing.selected, height: :fixed(rows), i => {
+      ui.label(entry_line(entries[i], i == listing.selected))
+    })
+
+    if entries.get(listing.selected) is some(entry) {
+      ui.separator()
+      can_delete = state.book.has_named(entry.name)
+      if listing.is_confirming {
+        if confirm("Delete \"{entry.name}\"?") is some(is_yes) {
+          if is_yes { state.delete_act(entry.name) }
+          listing.is_confirming = false
+        }
+      } else {
+        ui.label(listing_hint(can_delete))
+      }
+
+      if can_delete and ui.is_pressed(:char('x')) { listing.is_confirming = true }
+      if ui.is_pressed(:enter) {
+        state.bring_back_from_book(entry.kept.act)
+        is_open = false
+      }
+    } else {
+      ui.label("The book is empty. Press Esc, and then s to keep an act.")
+    }
+
+    if ui.is_pressed(:escape) { is_open = false }
+    if ui.is_pressed(:char('q')) { ui.quit() }
+  })
+
+  if is_open { listing } else { none }
+}
+
+// It never says ENDLESS, since the rating is only what the file says.
+fn entry_line(entry: Entry, is_selected: Bool) -> Text {
+  mark = if is_selected { "›" } else { " " }
+  props = entry.kept.act.rig.props.size.with_noun("prop", "props")
+  rating = if entry.kept.rating is some(points) { "{points} applause/s" } else { "" }
+  "{mark} {entry.name.pad_end(book.max_name_size)}  {props.pad_end(8)}  {rating}"
+}
+
+table listing_hint(can_delete: Bool) -> Str {
+  true  => "↑↓ choose  Enter bring back  Esc close  x delete"
+  false => "↑↓ choose  Enter bring back  Esc close"
 }
 
 // Returns true at a y, and false at any other key. Esc and Ctrl-C are left to do their usual work.

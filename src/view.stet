@@ -1,14 +1,14 @@
 // What the screen shows, and what each key does.
 import extra/term_ui as ui
 import extra/tui { Frame, Key, Style }
-import ./app { App, Command, Prompt }
+import ./app { App, Command, Listing, Prompt }
 import ./dialogs
 import ./drawing { Ink }
 import ./picture
 import ./ring { Cell }
 import ./scoreboard
 
-const key_line = "p/t/o add  m move  x remove  u undo  s keep  f fast  ? help  q quit"
+const key_line = "p/t/o add  m move  x remove  u undo  s keep  b book  f fast  ? help  q quit"
 
 const help = """
   A landing on the seesaw throws whoever is on its other end.
@@ -21,7 +21,7 @@ const help = """
   t             add a trampoline     r      aim or retime a prop
   o             add a hoop           x      remove a prop
   u             take back an edit    U      redo it
-  s             keep the act
+  s             keep the act         b      open the book of acts
   space         pause                .      step by one tick
   f             fast forward         q      quit
 
@@ -52,7 +52,7 @@ const editing_keys: List<(Key, Command)> = [
 ]
 
 pub fn show(edit state: App) {
-  is_waiting = state.prompt is not none
+  is_waiting = state.prompt is not none or state.listing is not none
   if ui.every("tick", 1s / app.ticks_per_second) and not is_waiting { state.run_frame() }
   for (key, command) in editing_keys {
     if ui.is_pressed(key) { state.obey(command) }
@@ -62,11 +62,13 @@ pub fn show(edit state: App) {
   if ui.is_pressed(:char('f')) { state.toggle_pace(:fast) }
   if ui.is_pressed(:char('.')) { state.single_step() }
   if ui.is_pressed(:char('s')) { state.prompt = Prompt {} }
+  if ui.is_pressed(:char('b')) { state.listing = Listing {} }
   if ui.is_pressed(:char('?')) { state.is_showing_help = true }
   if ui.is_pressed(:char('q')) { ui.quit() }
   ui.canvas((edit frame) => place(edit frame, draw_page(state), state.cursor))
   if state.is_showing_help { show_help(edit state) }
   if state.prompt is some(prompt) { state.prompt = dialogs.ask_for_name(edit state, prompt) }
+  if state.listing is some(listing) { state.listing = dialogs.show_book(edit state, listing) }
 }
 
 fn show_help(edit state: App) {

@@ -264,12 +264,97 @@ test "replacing a name needs a y" {
   expect player.screen.contains("Name: one") == (answer != "y" and answer != "\x1b")
 }
 
-test "the act waits while a name is asked for, and goes on after Esc" {
+test "the act waits while the prompt or the book is open, and goes on after Esc" {
   var player = Player.new()
-  player.press("sone")
+  player.press(each("sone", "b", "b.fp\rxy"))
   player.watch(10)
   expect player.state.routine.tally.ticks == 0
   player.press("\x1b")
   player.watch(2)
   expect player.state.routine.tally.ticks == 2 and player.names().is_empty()
+}
+
+// The words on the screen's line for the book's selected entry.
+fn Player.selected_entry(self) -> Text {
+  line = @screen.lines().first_where(row => row.contains("›")) else panic("nothing is selected")
+  words = line.cut_text("›").1 else panic("it has the mark")
+  words.cut_text("│").0.words().filter(word => word != "┃").join(" ")  // That's the scrollbar.
+}
+
+test "the book shows each act's name, its props, and its rating if it was endless when kept" {
+  var player = Player.paused()
+  player.press("sbare\rpsfirst\rHHHHpKklo")
+  player.step(767)
+  player.press("stoo soon\r.sjudged\rb")
+  lines = [
+    "Best 3 props 406 applause/s",
+    "judged 3 props 406 applause/s",
+    "too soon 3 props",
+    "first 1 prop",
+    "bare 0 props",
+  ]
+
+  for line in lines {
+    expect player.selected_entry() == line
+    player.press("\x1b[B")
+  }
+
+  player.press("\x1b[A")
+  expect player.selected_entry() == "first 1 prop"
+}
+
+test "Enter brings an act back, which ends a carry and can be taken back" {
+  var player = Player.paused()
+  player.press("pHHHHpKklo")
+  player.step(100)
+  kept = player.state.routine.act()
+  player.press("sone\rml")
+  player.step(50)
+  (given_up, applause) = (player.state.routine.act(), player.state.applause)
+  player.press("b\r")
+  expect player.state.routine.act() == kept and player.state.applause == applause
+  expect player.state.listing is none and not player.state.is_carrying
+  expect player.state.history.is_empty() and player.state.pace == :paused
+  player.press("u")
+  expect player.state.routine.act() == given_up
+  player.press("b\rU")
+  expect player.screen.contains("Nothing to redo.")
+}
+
+test "x and then y deletes a named act, and nothing else does" {
+  var player = Player.paused()
+  player.press("sone\rstwo\rb\x1b[B")
+  keys = each("xy", "y", "xny", "x\ry", "x\x1b[Ay", "x\x1bby", "xxy")
+  player.press(keys)
+  expect player.names().join(" ") == if keys == "xy" { "two" } else { "two one" }
+  expect player.selected_entry()
+    == if keys is "xy" | "x\x1bby" { "two 0 props" } else { "one 0 props" }
+}
+
+test "Best can't be deleted" {
+  var player = Player.paused()
+  player.press("pHHHHhhp")
+  player.step(528)
+  player.press("bxy")
+  expect player.names() == ["Best"]
+}
+
+test "a full book refuses a new name but replaces an old one, and its last entry can be read" {
+  var player = Player.paused()
+  player.press("pHHHHhhp")
+  player.step(528)
+  for number in 1..=31 { player.press("sa very long name {number.zero_pad(3)}\r") }
+  expect player.screen.contains("The book is full.") and player.state.book.named.size == 30
+  player.press("\x1bsa very long name 007\ry")
+  expect player.names()[1] == "a very long name 007" and player.state.book.named.size == 30
+  player.press("b" + "\x1b[B".repeat(30))
+  expect player.selected_entry() == "a very long name 001 2 props 147 applause/s"
+  expect player.screen.contains("Best 147/s") and player.screen.contains("q quit")
+}
+
+test "the help and the key line give the keys for taking back and for the book" {
+  var player = Player.new()
+  expect player.screen.lines()[23].contains(each("u undo", "s keep", "b book", "q quit"))
+  player.press("?")
+  for line in help.lines() { expect player.screen.contains(line) }
 }

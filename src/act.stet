@@ -1,4 +1,5 @@
 // The state of the whole act, and how it moves on by one tick.
+import bytes { Bytes }
 import ./flight
 import ./hoops
 import ./leap { Opening, Stance }
@@ -38,7 +39,10 @@ pub spec fn Scene.has_footing(self, rig: Rig) -> Bool {
 
 // All that it takes to bring an act back, since its whole future follows from these.
 pub type Act { pub readonly rig: Rig, pub readonly scene: Scene }
-  claim @scene.has_footing(@rig)
+  // This is `Scene.has_footing`, in a form that can be tested when an act is read from a file.
+  claim every activity in @scene.activities { rules.has_footing(@rig, activity) }
+
+pub Act is Bytes
 
 pub fn Act.new(take rig: Rig, scene: Scene) -> Act {
   proved require scene.has_footing(rig)

@@ -1,4 +1,5 @@
 // The acts that the player has kept, and the two that keep themselves.
+import bytes { Bytes }
 import ./act { Act }
 
 pub const max_named = 30
@@ -24,9 +25,12 @@ pub type Book {
   claim if @best is some(best) { best.rating is not none }
   claim @named.size <= max_named
   claim every entry in @named { name_problem(entry.name) is none }
+  // allow(slow-guard): a reader has already refused a list of more than 30.
   claim every i in 0..@named.size {
     every j in 0..i { @named[i].name != @named[j].name }
   }
+
+pub Book is Bytes { is_saved = true }
 
 pub type Problem = blank_name | long_name | odd_character | reserved_name | full
 

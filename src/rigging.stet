@@ -1,4 +1,5 @@
 // The props that the player has put in the ring, and where they may go.
+import bytes { Bytes }
 import ./ring { Area, Cell }
 
 // A hoop looks the same after half a turn, which takes this many ticks.
@@ -73,10 +74,13 @@ pub const max_props = ring.columns * ring.rows
 pub type Rig { pub readonly props: List<Prop> = [] }
   // Every prop hangs above the net, clear of the ladder, the seesaw and every other prop.
   claim every prop in @props { airspace.encloses(prop.area()) and not hits_fixture(prop) }
+  // allow(slow-guard): a reader stops at the first overlap, and few props fit without one.
   claim every i in 0..@props.size {
     every j in 0..i { not @props[i].area().overlaps(@props[j].area()) }
   }
   claim @props.size <= max_props
+
+pub Rig is Bytes
 
 pub fn Rig.new() -> Rig { Rig {} }
 

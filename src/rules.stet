@@ -130,12 +130,16 @@ pub spec fn is_throw_from(end: End, body: Body) -> Bool {
   body.at == end.seat() and body.vy > 0 and if end is :left { body.vx < 0 } else { body.vx > 0 }
 }
 
-// Nobody stands on thin air. Those on their way to the ladder's top are on the floor or the ladder.
+// Nobody stands on thin air, and nobody flies or falls below the net. Those on their way to the
+// ladder's top may be on the floor or the ladder.
 pub spec fn has_footing(rig: Rig, activity: Activity) -> Bool {
+  if activity is :flying(body, _) | :falling(body) { return body.at.y >= net_height }
   :heading(_, stance) | :waiting(stance) = activity else return true
+  at = activity.position()
+  is_on_ladder = at.x == ring.ladder_top.middle_x() and at.y <= ring.ladder_top.top()
   rig.has_platform(stance.perch)
-    and (stance.perch == ring.ladder_top
-      or flight.stands_on(stance.perch, rigging.reach(:platform), activity.position()))
+    and (flight.stands_on(stance.perch, rigging.reach(:platform), at)
+      or (stance.perch == ring.ladder_top and (at.y == 0 or is_on_ladder)))
 }
 
 pub spec fn loses_platform(new_rig: Rig, activity: Activity) -> Bool {

@@ -39,11 +39,17 @@ make a new edit. An act that's brought back has to earn its verdict again.
 ## The book of acts
 
 `s` asks for a name of 1 to 20 printable ASCII characters, and Enter keeps the act under it.
-Replacing a name needs a `y`. The book holds 30 named acts, and also keeps **Best**, which is the
-highest-rated endless act as on the tick of its verdict.
+Replacing a name needs a `y`. The book holds 30 named acts, and two more that keep themselves.
+**Best** is the highest-rated endless act of any run, as on the tick of its verdict. **Last time** is
+the act at your latest quit with props in the ring, by `q` or Ctrl-C.
 
 `b` lists them. Up and down choose, Enter brings the act back, which `u` can take back, and `x` then
 `y` deletes a named act. The act waits while the book or the prompt is open, and Esc closes either.
+
+The book is `tumble.book` in the current folder, or the FILE of `--book FILE`, and is written
+whenever it changes. If a write fails the program says so, and tries again at the next change. If the
+file is unreadable or damaged, or holds an act that the rules forbid, the program names it and exits
+with 1. With two copies running on one book, the last write wins, so what the other kept is lost.
 
 ## What's proved
 
@@ -97,5 +103,5 @@ Queuing, the cues and which key does what are only tested.
 | applause, tally, routine | Scoring, adding up a stretch of the act, and noticing a loop |
 | rules, future, verdicts | What's proved of each tick, of many ticks, and of each kind of loop |
 | app, edits, view, main | The player's commands, taking them back, the keys and the terminal |
-| book, dialogs | The book of acts, and the prompt and the list that use it |
+| book, book_file, dialogs | The book of acts, its file, and the prompt and the list that use it |
 | drawing, scenery, figures, picture, scoreboard | What the screen shows |

@@ -1,4 +1,5 @@
 // The state of the program, and what the player can do to it. It knows nothing about the screen.
+import system { FsError }
 import ./act { Act, Scene }
 import ./applause { Feat }
 import ./book { Book, Entry, Kept, Problem, Rating }
@@ -45,6 +46,10 @@ pub type App {
   // Since the program started.
   pub readonly applause: Size = 0,
   pub readonly book: Book,
+  // Whether the book has changed since the last try at writing it.
+  pub readonly is_write_due: Bool = false,
+  // Why that try failed, if it did.
+  pub readonly write_failure: FsError? = none,
   pub readonly cursor: Cell = Cell { column: 57, row: 3 },
   // Whether the prop under the cursor moves with it.
   pub readonly is_carrying: Bool = false,
@@ -60,6 +65,10 @@ pub type App {
 }
   claim if @is_carrying { @routine.rig.props.any(prop => prop.cell == @cursor) }
   claim if @act_at_pickup is not none { @is_carrying }
+  // No change to the book goes unwritten.
+  claim every pub method except [note_write] {
+    if old @is_write_due or @book != old @book { @is_write_due }
+  }
 
 pub fn App.new(take book: Book = Book.new()) -> App {
   App { routine: Routine.new(Rig.new(), Scene.opening()), book }
@@ -76,6 +85,7 @@ pub fn App.run_frame(edit self) {
 
   for done in 0..@pace.ticks_per_frame {
     invariant @has_run(old self, done)
+    invariant if old @is_write_due or @book != old @book { @is_write_due }
 
     @tick()
   }
@@ -118,6 +128,7 @@ fn App.tick(edit self) {
   @applause = count_up(@applause, feat.points())
   if @endless_rating() is some(earned) and @book.is_beaten_by(earned) {
     @book.keep_as_best(@routine.act(), earned)
+    @is_write_due = true
   }
 }
 
@@ -150,9 +161,30 @@ pub fn App.keep_act(edit self, name: Str) {
   claim identical(@routine, old @routine)
 
   @book.keep(Entry { name, kept: @as_kept() })
+  @is_write_due = true
 }
 
-pub fn App.delete_act(edit self, name: Str) { @book.delete(name) }
+pub fn App.delete_act(edit self, name: Str) {
+  @book.delete(name)
+  @is_write_due = true
+}
+
+pub fn App.keep_last_time(edit self) {
+  claim @book.last_time
+    == if @routine.rig.props.is_empty() { old @book.last_time } else { some(@as_kept()) }
+  claim @book.best == old @book.best and @book.named == old @book.named
+
+  if @routine.rig.props.is_empty() { return }
+  kept = @as_kept()
+  if @book.last_time != kept or @write_failure is not none { @is_write_due = true }
+  @book.keep_as_last_time(kept)
+}
+
+// Even after a failure, the next try waits for the next change.
+pub fn App.note_write(edit self, failure: FsError?) {
+  @is_write_due = false
+  @write_failure = failure
+}
 
 pub fn App.bring_back_from_book(edit self, act: Act) {
   claim never panics

@@ -7,34 +7,68 @@ import screen_io { ScreenIo }
 import terminal
 import extra/term_ui as ui
 import ./app { App }
+import ./book_file
 import ./view
 
 // Build a circus act that keeps itself going. Press ? in the ring for the keys.
-data Options is cli.Cli {}
+data Options {
+  book: cli.File?,  // keep the book of acts in FILE, and not in ./tumble.book
+}
+
+Options is cli.Cli { book as "--book FILE" }
 
 // How long the program has to finish after a signal such as SIGTERM.
 const time_to_stop = 5s
 
+fn write_book_if_due(path: Path, edit app: App) {
+  claim if not old app.is_write_due { book_file.save never called }
+
+  if not app.is_write_due { return }
+
+  // A signal doesn't cut the write short.
+  as_cleanup(() => book_file.save(path, app.book)) catch e { return app.note_write(e.reason) }
+  app.note_write(none)
+}
+
 // Takes over the terminal, runs the view until it ends, and then puts the terminal back.
-fn run_on_screen(edit app: App) -> ui.Ending {
+fn run_on_screen(path: Path, edit app: App) -> ui.Ending {
   (ending, received) = terminal.full_screen(time_to_stop, screen => with ScreenIo = screen.io() {
     ui.run(
       edit app,
       ui.Options { uses_mouse: false, uses_alt: false },
-      (edit draft, edit provider) => with ui.View = edit provider { view.show(edit draft) },
+      (edit draft, edit provider) => with ui.View = edit provider {
+        view.show(edit draft)
+        write_book_if_due(path, edit draft)
+      },
     )
   })
 
   // If a signal stopped the program, it exits by that signal once main has returned.
-  if received is some(signal) { Signals.exit_with_signal(signal) }
+  if received is some(signal) { Signals.exit_with_signal(signal) } else { app.keep_last_time() }
   ending
 }
 
-fn main() -> u8 {
-  _ = cli.read<Options>("tumble") catch e { return cli.report(e) }
-  var app = App.new()
-  ending = run_on_screen(edit app) catch e {
+pub fn main() -> u8 {
+  options = cli.read<Options>("tumble") catch e { return cli.report(e) }
+  path: Path = if options.book is some(file) { file.path() } else { "tumble.book" }
+  book = book_file.load(path) catch e {
+    problem = match e {
+      io.Error(failure) => "can't be read: {failure.reason}"
+      book_file.Damaged(_) => "is damaged, or holds an act that the rules forbid"
+    }
+
+    io.print_error("tumble: {path.display()} {problem}")
+    return 1
+  }
+
+  var app = App.new(book)
+  ending = run_on_screen(path, edit app) catch e {
     return io.report(1, "tumble: can't use the terminal: {e}")
+  }
+
+  write_book_if_due(path, edit app)
+  if app.write_failure is some(reason) {
+    io.print_error("tumble: the book couldn't be written to {path.display()}: {reason}")
   }
 
   match ending {

@@ -100,6 +100,8 @@ fn seconds(tally: Tally) -> Text {
 pub fn draw_hint(edit frame: Frame, row: Int, state: App) {
   if state.refusal is some(refusal) {
     put_line(edit frame, row, refusal_text(refusal), Ink.red.on(:night))
+  } else if state.write_failure is some(reason) {
+    put_line(edit frame, row, "The book couldn't be written: {reason}.", Ink.red.on(:night))
   } else {
     put_line(edit frame, row, hint(state.is_carrying, state.selected()?.kind), Ink.wood.on(:night))
   }

@@ -1,0 +1,183 @@
+// These tests run the real main several times on one simulated machine, which keeps its book.
+import extra/tui
+import server/scenarios {
+  HostProcess, becomes_true, main_host, read_file_bytes, start_command, write_file,
+}
+import ./main
+
+fn screen(run: HostProcess) -> Text {
+  var pane = tui.Pane.new(80, 24, 0)
+  _ = pane.push(run.terminal_output().bytes)
+  pane.frame(0).text()
+}
+
+// Types the keys, and waits for the screen to show the text.
+fn press(run: HostProcess, keys: Str, expected: Str) {
+  run.type_text(keys)
+  expect becomes_true(1s, () => screen(run).contains(expected))
+}
+
+// A new run, paused on the opening scene.
+fn start(arguments: Str = "") -> HostProcess {
+  run = start_command(arguments, has_terminal: true)
+  press(run, " ", "PAUSED")
+  expect screen(run).contains("0 falls in 0.0s")
+  run
+}
+
+fn quit(run: HostProcess) {
+  run.type_text("q")
+  expect run.wait_for_exit(1s) == 0
+}
+
+fn steps(count: Size) -> Text { ".".repeat(count) }
+
+// The lines that a new run's book lists, with single spaces.
+fn listed(arguments: Str = "") -> List<Text> {
+  run = start(arguments)
+  press(run, "b", "The book of acts")
+  lines = screen(run).lines().filter_map(line => {
+    inside = line.split_text("│").get(1)
+    if inside is some(text) and text.contains(" prop") {
+      text.words().filter(word => word != "›").join(" ")
+    } else {
+      none
+    }
+  })
+
+  quit(run)
+  lines
+}
+
+test "an act that's kept in mid-flight goes on in another run" with scenarios {
+  scenarios.run(main.main, autostart: false, () => {
+    first = start()
+    press(first, "pHHHHpKklo{steps(100)}", "Applause 452 ")
+    first.type_text("squick fix\r")
+    quit(first)
+    expect listed() == ["Last time 3 props", "quick fix 3 props"]
+
+    second = start()
+    opening = screen(second)
+    press(second, "b\x1b[B\r{steps(667)}", "0 falls in 26.6s")
+    press(second, ".", "★ ENDLESS")
+    expect screen(second).contains("406 applause/s") and screen(second).contains("Applause 11,131 ")
+    press(second, "u", "0 falls in 0.0s")
+    expect screen(second).lines()[1..20] == opening.lines()[1..20]
+  })
+}
+
+test "Best outlasts a kill and a lesser act, and earns its verdict again" with scenarios {
+  scenarios.run(main.main, autostart: false, () => {
+    first = start()
+    press(first, "pHHHHpKklo{steps(768)}", "★ ENDLESS")
+    first.signal(:kill)
+
+    second = start()
+    expect screen(second).contains("Best 406/s")
+    press(second, "pHHHHpKko{steps(576)}", "311 applause/s")
+    expect screen(second).contains("Best 406/s")
+    press(second, "b\r", "No repeat yet: 0 falls in 0.0s")
+    press(second, steps(287), "0 falls in 11.4s")
+    press(second, ".", "12 hoops, 406 applause/s")
+    quit(second)
+    expect listed() == ["Best 3 props 406 applause/s", "Last time 3 props 406 applause/s"]
+  })
+}
+
+test "Last time is kept by q or Ctrl-C with props in the ring, from any screen" with scenarios {
+  (keys, exit_code, props) = each(
+    ("q", 0, "2 props"),
+    ("?q", 0, "2 props"),
+    ("bq", 0, "2 props"),
+    ("\x03", 130, "2 props"),
+    ("sq\x03", 130, "2 props"),
+    ("b\x03", 130, "2 props"),
+    ("uuq", 0, "1 prop"),
+    ("uu\x03", 130, "1 prop"),
+  )
+
+  scenarios.run(main.main, autostart: false, () => {
+    first = start()
+    first.type_text("p")
+    quit(first)
+    second = start()
+    second.type_text("tKo{keys}")
+    expect second.wait_for_exit(1s) == exit_code and listed() == ["Last time {props}"]
+  })
+}
+
+test "a signal isn't a quit, and Ctrl-C at a question isn't a yes" with scenarios {
+  scenarios.run(main.main, autostart: false, () => {
+    first = start()
+    press(first, "sone\rp", "A platform catches")
+    first.signal(:term)
+    expect first.wait_for_exit(1s) is not none and listed() == ["one 0 props"]
+    second = start()
+    second.type_text("bx\x03")
+    expect second.wait_for_exit(1s) == 130 and listed() == ["one 0 props"]
+  })
+}
+
+test "the file is written when the book changes, and only then" with scenarios {
+  scenarios.run(main.main, autostart: false, () => {
+    expect listed().is_empty() and read_file_bytes("tumble.book") is none
+    first = start()
+    first.type_text("pHHHHhhp{steps(528)}sone\rstwo\rb\x1b[Bxy\x1b.u")
+    quit(first)
+    expect listed()
+      == ["Best 2 props 147 applause/s", "Last time 1 prop", "one 2 props 147 applause/s"]
+
+    // This ties with Best, has a name refused, and ends on Last time as it was.
+    changes = main_host().edit_disk(disk => disk.changes_tried)
+    second = start()
+    press(second, "b\r{steps(336)}", "★ ENDLESS")
+    second.type_text("sBest\r\x1bb\x1b[B\r")
+    quit(second)
+    expect main_host().edit_disk(disk => disk.changes_tried) == changes
+  })
+}
+
+test "a book that's damaged or unreadable is named, and left as it is" with scenarios {
+  scenarios.run(main.main, autostart: false, () => {
+    first = start("--book my.book")
+    first.type_text("p")
+    quit(first)
+    good = read_file_bytes("my.book") else panic("it wasn't written")
+    (contents, is_denied) = each(
+      (copy good[..good.size / 2], false),
+      (List<u8>(), false),
+      (List.filled(5 << 20, u8(0)), false),
+      (copy good, true),
+    )
+
+    write_file("my.book", contents)
+    main_host().edit_disk(disk => if is_denied { disk.denied = ["my.book"] })
+    second = start_command("--book my.book", has_terminal: true)
+    expect second.wait_for_exit(1s) == 1 and second.stderr().contains("my.book")
+    main_host().edit_disk(disk => disk.denied = [])
+    expect read_file_bytes("my.book") == contents
+  })
+}
+
+test "a write that fails is reported, and the next change tries again" with scenarios {
+  (keys, names) = each(("stwo\r", "two 1 prop, one 1 prop"), ("sone\ry", "one 1 prop"))
+  scenarios.run(main.main, autostart: false, () => {
+    run = start("--book later/my.book")
+    press(run, "psone\r", "The book couldn't be written: no such file or folder.")
+    write_file("later/other", "")
+    press(run, steps(25), "0 falls in 1.0s")
+    expect read_file_bytes("later/my.book") is none
+    press(run, keys, "A platform catches")
+    expect listed("--book later/my.book").join(", ") == names
+  })
+}
+
+test "a book that's still unwritten at the end is reported on standard error" with scenarios {
+  scenarios.run(main.main, autostart: false, () => {
+    run = start("--book nowhere/my.book")
+    run.type_text(each("p", "sone\r"))
+    quit(run)
+    expect run.stderr().contains("couldn't be written to nowhere/my.book")
+  })
+}

@@ -16,6 +16,15 @@ fn sample_book() -> Book {
   book
 }
 
+// These two are for tests that run the whole program.
+pub fn book_in(contents: [u8]) -> Book { decode(contents) else panic("the book is damaged") }
+
+pub fn file_with(name: Str) -> List<u8> {
+  var book = Book.new()
+  book.keep(Entry { name, kept: kept([]) })
+  encode(book)
+}
+
 test "any moment of any act reads back, and so goes on as it would have" (seed: u64, ticks: u8) {
   rig = random_rig(seed)
   var scene = Scene.opening(), book = sample_book()

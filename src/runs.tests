@@ -3,6 +3,7 @@ import extra/tui
 import server/scenarios {
   HostProcess, becomes_true, main_host, read_file_bytes, start_command, write_file,
 }
+import ./book_file
 import ./main
 
 fn screen(run: HostProcess) -> Text {
@@ -179,5 +180,49 @@ test "a book that's still unwritten at the end is reported on standard error" wi
     run.type_text(each("p", "sone\r"))
     quit(run)
     expect run.stderr().contains("couldn't be written to nowhere/my.book")
+  })
+}
+
+// The file has to hold a whole book. Reading it here is quicker than another run.
+fn names_in_file() -> Text {
+  book = book_file.book_in(read_file_bytes("tumble.book") else panic("there's no file"))
+  book.entries().map(entry => copy entry.name).join(", ")
+}
+
+test "whatever fails during a write, the file holds the old book or the new one" with scenarios {
+  (keys, new_names) = each(("stwo\rq", "two, one"), ("pq", "Last time, one"))
+  scenarios.run(main.main, autostart: false, () => {
+    write_file("tumble.book", book_file.file_with("one"))
+    run = start()
+    simulate(() => {
+      run.type_text(keys)
+      _ = run.wait_for_exit(1m)
+    })
+
+    expect names_in_file() == "one" or names_in_file() == new_names
+  })
+}
+
+test "with two copies on one book, the last write wins" with scenarios {
+  scenarios.run(main.main, autostart: false, () => {
+    (first, second) = (start(), start())
+    press(first, "sone\ru", "Nothing to take back.")
+    expect listed() == ["one 0 props"]
+    second.type_text("stwo\r")
+    quit(second)
+    quit(first)  // Its book hasn't changed again, so it doesn't write.
+    expect listed() == ["two 0 props"]
+  })
+}
+
+test "two copies that write at once leave one whole book" with scenarios {
+  scenarios.run(main.main, autostart: false, () => {
+    runs = [start(), start()]
+    simulate(only: [], () => {
+      for index, run in runs { run.type_text("sact {index}\rq") }
+      for run in runs { expect run.wait_for_exit(1m) == 0 }
+    })
+
+    expect names_in_file() is "act 0" | "act 1"
   })
 }

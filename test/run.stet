@@ -1,4 +1,5 @@
 // Types into the built program, PROGRAM, on a terminal of its own, and checks what it draws.
+import error
 import exec
 import net
 import settings
@@ -16,7 +17,8 @@ fn wait_for(terminal: net.Conn, edit screen: tui.Pane, text: Str) {
   }
 }
 
-fn main() {
+// Starts the program, has `play` type into it, and then quits.
+fn run(play: fn(net.Conn, edit tui.Pane) fails error.Error) {
   program = settings.program("PROGRAM") else panic("PROGRAM isn't set")
   options = exec.Start {
     input: :terminal,
@@ -32,6 +34,15 @@ fn main() {
   var screen = tui.Pane.new(80, 24, 0)
   wait_for(terminal, edit screen, "╟─╢")
 
+  play(terminal, edit screen)
+  terminal.add("q".bytes)
+
+  // Read to the end, since it can't end while the terminal's buffer is full.
+  while tasks.limit_waits(10s, () => terminal.next()) is not none {}
+  if not exec.wait_for_end(child) is :exited(0) { panic("it didn't end cleanly") }
+}
+
+fn fill_the_book(terminal: net.Conn, edit screen: tui.Pane) {
   // The act from README.md.
   terminal.add("pHHHHpKklof".bytes)
   wait_for(terminal, edit screen, "ENDLESS")
@@ -43,9 +54,23 @@ fn main() {
   wait_for(terminal, edit screen, "None of your props")
   terminal.add(" ".bytes)
   wait_for(terminal, edit screen, "PAUSED")
-  terminal.add("q".bytes)
 
-  // Read to the end, since it can't end while the terminal's buffer is full.
-  while tasks.limit_waits(10s, () => terminal.next()) is not none {}
-  if not exec.wait_for_end(child) is :exited(0) { panic("it didn't end cleanly") }
+  // The largest book, and the most edits to take back, all of that act.
+  for number in 1..=30 { terminal.add("sheavy {number}\r".bytes) }
+  terminal.add("b{"\x1b[B".repeat(30)}".bytes)
+  wait_for(terminal, edit screen, "› heavy 1 ")
+  terminal.add("\r{"b\r".repeat(100)}{"u".repeat(101)}".bytes)
+  wait_for(terminal, edit screen, "Nothing to take back.")
+}
+
+fn bring_back_best(terminal: net.Conn, edit screen: tui.Pane) {
+  terminal.add("b".bytes)
+  wait_for(terminal, edit screen, "heavy 30")
+  terminal.add("\rf".bytes)
+  wait_for(terminal, edit screen, "ENDLESS")
+}
+
+fn main() {
+  run(fill_the_book)
+  run(bring_back_best)
 }

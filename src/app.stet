@@ -65,7 +65,7 @@ pub type App {
 }
   claim if @is_carrying { @routine.rig.props.any(prop => prop.cell == @cursor) }
   claim if @act_at_pickup is not none { @is_carrying }
-  // No change to the book goes unwritten.
+  // Every change to the book makes a write due.
   claim every pub method except [note_write] {
     if old @is_write_due or @book != old @book { @is_write_due }
   }
@@ -184,6 +184,7 @@ pub fn App.keep_last_time(edit self) {
 pub fn App.note_write(edit self, failure: FsError?) {
   @is_write_due = false
   @write_failure = failure
+  if failure is not none { @refusal = none }  // It would hide the warning.
 }
 
 pub fn App.bring_back_from_book(edit self, act: Act) {

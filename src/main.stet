@@ -44,7 +44,7 @@ fn run_on_screen(path: Path, edit app: App) -> ui.Ending {
   })
 
   // If a signal stopped the program, it exits by that signal once main has returned.
-  if received is some(signal) { Signals.exit_with_signal(signal) } else { app.keep_last_time() }
+  if received is some(signal) { Signals.exit_with_signal(signal) }
   ending
 }
 
@@ -66,6 +66,7 @@ pub fn main() -> u8 {
     return io.report(1, "tumble: can't use the terminal: {e}")
   }
 
+  if ending is :quit { app.keep_last_time() }
   write_book_if_due(path, edit app)
   if app.write_failure is some(reason) {
     io.print_error("tumble: the book couldn't be written to {path.display()}: {reason}")

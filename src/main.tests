@@ -25,6 +25,13 @@ test "Ctrl-C isn't a success" {
   expect main() == 130
 }
 
+test "the end of the input isn't a quit, so it doesn't keep Last time" {
+  run_as_written()
+  Stdin.input = copy "p".bytes
+  Stdin.stays_open = false
+  expect main() == 130 and not Fs.files.has("tumble.book")
+}
+
 test "the terminal is put back after SIGTERM" {
   run_as_written()  // If the signal were lost, the program would rightly keep running.
   Signals.after(1s, :term)

@@ -226,3 +226,9 @@ test "two copies that write at once leave one whole book" with scenarios {
     expect names_in_file() is "act 0" | "act 1"
   })
 }
+
+test "an earlier refusal doesn't hide a failed write" with scenarios {
+  scenarios.run(main.main, autostart: false, () => {
+    press(start("--book nowhere/my.book"), "ppsone\r", "The book couldn't be written")
+  })
+}

@@ -56,8 +56,9 @@ with 1. With two copies running on one book, the last write wins, so what the ot
 These hold for any props. What's said of later ticks holds until you next change the props.
 
 - **No panics.** A tick, an edit and drawing the page never panic, unless memory runs out or a count
-  such as the applause reaches 2^56. Ticks and edits always finish. Reading the keys, the help
-  dialog and the terminal library's event loop are only tested.
+  such as the applause reaches 2^56. Nor does bringing an act back, or decoding any file's bytes.
+  Ticks and edits always finish. Reading the keys, the dialogs and the terminal library's event loop
+  are only tested.
 - **Leaps.** A tumbler who jumps by choice clips no hoop, and lands on the predicted platform or the
   predicted end of the seesaw, on the predicted tick. No flier drops through a platform, a
   trampoline or the board unless they've clipped a hoop, and only a trampoline bounces them. That
@@ -81,11 +82,26 @@ These hold for any props. What's said of later ticks holds until you next change
 - **Applause.** The total is the sum of what each tick earned, from the bodies that were flying and
   the hoops that they cleared on that tick. More of either, and no fewer of the other, earns more.
   The exact formula and the rating are only tested.
-- **Edits.** Every edit withdraws the verdict, and no other key for the cursor or the props does.
+- **Edits.** Every edit withdraws the verdict. Moving the cursor, picking up or letting go doesn't.
   Whoever loses their platform falls into the net, and nobody else is moved. Props never overlap
   each other, the ladder or the seesaw. A prop is added whenever there's room, removing takes just
   the one under the cursor, and a refused edit changes only the message. Each prop's size, and what
   turning or carrying does to it, are only tested.
+- **Bringing back.** `u`, `U` and the book restore exactly the props and the scene that they hold,
+  with no verdict, arcs or carrying, and leave the applause, cursor and pace alone. Each later tick
+  follows from those props and that scene alone. Every edit records the act from just before it,
+  among the last 100, and leaves nothing to redo. A carry records only its first change. That the
+  act it records is still the one from the pickup is only tested.
+- **The book.** It never has more than 30 named acts, or two with one name, and keeping or deleting
+  one leaves the others alone. On a tick, Best changes only to an endless act that's rated higher,
+  and always does then. Which names are allowed, the listing, the need for a `y`, and which endings
+  count as a quit are only tested.
+- **The file.** A book that's written decodes to exactly the same book. Every act that's read is
+  checked for overlapping props and for somebody standing on nothing, and no act that's played can
+  fail that check. A file holds no verdict, so each is earned as above. The program writes files
+  only by the standard library's atomic save. That this leaves the old book or the new one after a
+  kill, a power cut or a failing disk is tested by simulation. When it's written, the messages, and
+  that the checksum catches damage are only tested.
 - **The screen.** The header is given the true total of applause, and the verdict's text begins with
   "★ ENDLESS" just when the routine is endless. Where those go, and all else that's drawn, is only
   tested.

@@ -25,6 +25,8 @@ pub fn load(path: Path) -> Book {
 // `io.save` leaves the whole old file or the whole new one, however it ends.
 pub fn save(path: Path, book: Book) {
   claim never uses files except [io.save]
+  claim io.save.calls.size == 1
+  claim before io.save(_, contents, _) { decode(contents) == book }
 
   io.save(path, encode(book))
 }

@@ -17,11 +17,14 @@ data Options {
 
 Options is cli.Cli { book as "--book FILE" }
 
+claim never uses files except [book_file.load, book_file.save]
+
 // How long the program has to finish after a signal such as SIGTERM.
 const time_to_stop = 5s
 
 fn write_book_if_due(path: Path, edit app: App) {
-  claim if not old app.is_write_due { book_file.save never called }
+  claim book_file.save.calls.size == if old app.is_write_due { 1 } else { 0 }
+  claim before book_file.save(_, written) { written == old app.book }
 
   if not app.is_write_due { return }
 

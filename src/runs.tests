@@ -190,6 +190,7 @@ fn names_in_file() -> Text {
 }
 
 test "whatever fails during a write, the file holds the old book or the new one" with scenarios {
+  set_time_limit(120s)
   (keys, new_names) = each(("stwo\rq", "two, one"), ("pq", "Last time, one"))
   scenarios.run(main.main, autostart: false, () => {
     write_file("tumble.book", book_file.file_with("one"))

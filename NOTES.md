@@ -20,6 +20,9 @@ None.
     even in another run.
 11. However the program or a write ends, the file holds the whole old book or the whole new one.
 12. Nothing in a file can crash the program, or show ★ ENDLESS for an act that isn't.
+13. Stepping back and then forward by as many ticks leaves the screen as it was, apart from the pace
+    and any message, and the act goes on as if I'd never gone back.
+14. Stepping back never changes the props or the book.
 
 ## Other rules that a player would notice
 
@@ -55,6 +58,16 @@ None.
 - After an edit the act goes on from where it was, so the same props can settle into different loops.
 - An endless routine needn't use every tumbler or the seesaw. Bouncing forever is enough.
 - The ladder and the seesaw can't be moved.
+
+### Stepping back
+- The verdict's line goes back too. Before the tick of its verdict an act has none, so it's kept
+  without a rating. The verdict returns on the same tick, and Best stays meanwhile.
+- Arcs and red marks that had faded come back, and the meter and the crowd are as they were.
+- "Can't step back any further." goes at the next command, or the next tick. Other refusals outlast
+  a tick, but a step back clears them.
+- Picking a prop up or letting it go doesn't limit stepping back, and nor does a refused edit. Taking
+  back a carry still gives the moment of the pickup, even if I stepped back from there.
+- When a `y` is asked for, a comma is a no like any other key.
 
 ### Taking back
 - Bringing an act back ends any carrying, and clears the dotted arcs, the red marks and the meter of

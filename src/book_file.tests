@@ -1,4 +1,5 @@
 import bytes { Bytes }
+import codec
 import ./act { Act, Scene }
 import ./book { Entry, Kept }
 import ./helpers { hoop, kept, platform, random_rig, rig_of_those_that_fit, trampoline }
@@ -34,6 +35,28 @@ test "any moment of any act reads back, and so goes on as it would have" (seed: 
     expect decode(encode(book)) == book
     for _ in 0..3 { scene = scene.next(rig) }
   }
+}
+
+// The built program wrote this before it could step back.
+const earlier_book = """
+  8338144380138f82c168d9e282bbde70eb81641aa302503b69f4c0f81882df277559183903c0f81882df277559181903
+  c122bd0082df277559181a08824c9b78e864c13b78c00655c2aa0683ad425999ea9b828badf8b219ae0118f92501c021
+  bec2aa0683ad425999ea9b828badf8b219340318d32604c0f124c2aa0683ad425999ea9b828badf8b2193002187f0e23
+  c0f12400199001a102df3038af476f6c64206f6e6582c168d9e282bbde70eb81641aa302503b69f4c0f81882df277559
+  183903c0f81882df277559181903c122bd0082df277559181a08824c9b78e864c13b78c00655c2aa0683ad425999ea9b
+  828badf8b219c00118e40805c021bec172e8831b30cc477aec0082df27755918390301c25d88828badf8b21999011880
+  831b30cc477aec0082df27755918190300182219900182c168d9e282bbde70eb81641aa402503b69f4c0f81882df2775
+  59183903c0f81882df277559181903c122bd0082df277559181a08c1bad9c0447c82df277559181a0c824c9b78e864c1
+  3b78c00655c2aa0683ad425999ea9b828badf8b219c00118e40805c021bec172e8831b30cc477aec0082df2775591839
+  0301c25d88828badf8b21999011880831b30cc477aec0082df277559181903001822e00cdf6c16
+  """
+
+test "a book that an earlier version wrote still opens" {
+  book = book_in(codec.from_hex(earlier_book.lines().join("")) else panic("it's hex"))
+  expect book.entries().map(entry => copy entry.name) == ["Best", "Last time", "old one"]
+  props: List<Prop> = [platform(57, 3), platform(25, 3), hoop(26, 8)]
+  expect book.best_rating() == 400 and book.named[0].kept.act.rig.props == props
+  expect book.last_time is some(last) and last.act.rig.props == props + [trampoline(26, 12)]
 }
 
 test "a file that's cut short, added to or changed in any bit is damaged" {

@@ -8,6 +8,12 @@ import ./rules
 import ./tally { Tally, count_up }
 import ./troupe { Tumbler }
 
+// How far the act can be stepped back from the furthest tick played, which is ten seconds.
+pub const max_steps_back = 250
+
+// The act just before a tick.
+pub data Step { scene: Scene, tally: Tally }
+
 pub type Routine {
   pub readonly rig: Rig,
   pub readonly scene: Scene,
@@ -19,6 +25,10 @@ pub type Routine {
   // The tally at each earlier scene. A loop has to bring the hoops back around, so it's enough to
   // keep the scenes whose phase is 0.
   seen: Map<Scene, Tally> = Map(),
+  // How many ticks were played with no lap. `seen` has the scenes that they started from.
+  ticks_searched: Size = 0,
+  // The ticks that can be stepped back, oldest first.
+  pub readonly steps: Deque<Step> = Deque(),
 }
   claim @scene.has_footing(@rig)
   claim @tally.records(@rig, @start, @scene)
@@ -66,8 +76,12 @@ pub fn Routine.tick(edit self) -> Feat {
   prove later(@rig, @scene, 1) == @scene.next(@rig)
   proof if @lap is some(lap) { tally.lap_can_start_later(lap, @rig, @scene, 1) }
   feat = applause.feat(@rig, @scene)
+  @steps.push_back(Step { scene: @scene, tally: @tally })
+  if @steps.size > max_steps_back { @steps.pop_front() }
+
   if @lap is none and @scene.phase == 0 { @seen[@scene] = @tally }
   @tally = @tally.after(@scene, feat)
+  if @lap is none { @ticks_searched = @tally.ticks }
   @scene = @scene.next(@rig)
   prove @tally.records(@rig, @start, @scene)
   if @lap is none and @seen.get(@scene) is some(earlier) {
@@ -78,6 +92,20 @@ pub fn Routine.tick(edit self) -> Feat {
   }
 
   feat
+}
+
+// Undoes the last tick, with all that the judge learned from it, and returns what had happened in
+// it.
+pub fn Routine.step_back(edit self) -> Feat? {
+  Step { scene, tally } = try @steps.pop_back()
+  if @ticks_searched > tally.ticks {
+    @ticks_searched = tally.ticks
+    @seen.swap_remove(scene)
+    @lap = none
+  }
+
+  (@scene, @tally) = (scene, tally)
+  applause.feat(@rig, scene)
 }
 
 // Whoever loses their platform to an edit is above the net, and lands in it right below.

@@ -62,3 +62,38 @@ test "an act that has piled everybody onto the seesaw goes on once its props are
   for _ in 0..500 { _ = routine.tick() }
   expect routine.tally.applause > 0
 }
+
+fn Routine.is_at(self, other: Routine) -> Bool {
+  (@rig, @scene, @lap, @tally, @seen, @ticks_searched)
+    == (other.rig, other.scene, other.lap, other.tally, other.seen, other.ticks_searched)
+}
+
+test "stepping back retraces 250 ticks, through a verdict, and going on retraces them again" {
+  // The verdict comes on tick 528, and the loop starts on tick 192.
+  furthest = each(250, 300, 527, 528, 529, 700, 778, 779)
+  var routine = Routine.new(rig_of([platform(23, 3), platform(57, 3)]), Scene.opening())
+  var played = List<Routine>(), feats = List<Feat>()
+  for _ in 0..800 {
+    played.push(routine)
+    feats.push(routine.tick())
+  }
+
+  routine = copy played[furthest]
+  for tick in reverse furthest - 250..furthest {
+    expect routine.step_back() == feats[tick] and routine.is_at(played[tick])
+  }
+
+  expect routine.step_back() is none
+  for _ in 0..250 { _ = routine.tick() }
+  expect routine.is_at(played[furthest]) and routine.steps == played[furthest].steps
+}
+
+test "stepping back stops at the first scene on a rig" {
+  var routine = Routine.new(Rig.new(), Scene.opening())
+  expect routine.step_back() is none
+  for _ in 0..30 { _ = routine.tick() }
+  routine.change_rig(rig_of([platform(57, 3)]))
+  edited = copy routine
+  _ = routine.tick()
+  expect routine.step_back() is not none and routine.step_back() is none and routine.is_at(edited)
+}

@@ -21,10 +21,17 @@ It looks best in a UTF-8 terminal with 256 colors and at least 80 by 24 characte
 | `u`, `U` | Take back an edit, or redo it |
 | `s`, `b` | Keep the act under a name, or open the book of acts |
 | space, `.`, `f` | Pause, step by one tick, or fast forward |
+| `,` | Pause, and step back by one tick |
 | `?`, `q` | Show the help, or quit |
 
 Dotted arcs show the last ten seconds of flights, and red marks show where people hit the net. A
 loop can take a minute or more to come around, so fast forward while you wait.
+
+If you missed something, `,` takes the act, the applause and the verdict back a tick at a time. It
+reaches 250 ticks, or ten seconds, behind the furthest tick played, but never past the start of the
+run, the latest change to the props, or the moment when an act was brought back. Playing on, an edit,
+`s` and a quit all take the act as it's shown, so you can step back to before a miss and put a
+platform under it. Stepping back isn't an edit, and doesn't change the book.
 
 For a first act, type `pHHHHp` to put a platform under each throw, `Kklo` to hang a hoop, and `f`.
 

@@ -43,6 +43,8 @@ pub type App {
   pub readonly routine: Routine,
   // Oldest first.
   pub readonly history: Deque<Snapshot> = Deque(),
+  // What came just before `history`, which stepping back brings into view again.
+  faded: Deque<Snapshot> = Deque(),
   // Since the program started.
   pub readonly applause: Size = 0,
   pub readonly book: Book,
@@ -100,6 +102,19 @@ pub fn App.single_step(edit self) {
   @tick()
 }
 
+pub fn App.step_back(edit self) {
+  @pace = :paused
+  feat = @routine.step_back() else {
+    @refusal = :cannot_step_back
+    return
+  }
+
+  @refusal = none
+  @applause -= feat.points()
+  @history.pop_back()
+  if @faded.pop_back() is some(snapshot) { @history.push_front(snapshot) }
+}
+
 // Whether the act has moved on by this many ticks, and the applause has grown by what they earned.
 spec fn App.has_run(self, before: App, ticks: Int) -> Bool {
   (rig, scene) = (before.routine.rig, before.routine.scene)
@@ -123,8 +138,10 @@ fn App.tick(edit self) {
 
   feat = @routine.tick()
   @history.push_back(Snapshot { scene: @routine.scene, feat })
-  if @history.size > history_ticks { @history.pop_front() }
+  if @history.size > history_ticks { @faded.push_back(@history.remove(0)) }
+  if @faded.size > routine.max_steps_back { @faded.pop_front() }
 
+  if @refusal == :cannot_step_back { @refusal = none }
   @applause = count_up(@applause, feat.points())
   if @endless_rating() is some(earned) and @book.is_beaten_by(earned) {
     @book.keep_as_best(@routine.act(), earned)
@@ -341,6 +358,7 @@ fn App.record_edit(edit self) {
 fn App.bring_back(edit self, act: Act) {
   @routine = Routine.new(act.rig, act.scene)
   @history.clear()
+  @faded.clear()
   @is_carrying = false
   @act_at_pickup = none
 }

@@ -25,6 +25,7 @@ pub type Refusal =
   | cannot_turn
   | nothing_to_take_back
   | nothing_to_redo
+  | cannot_step_back
 
 // The next way to set a prop. A hoop goes through eight settings in its half turn.
 pub fn Kind.turned(self) -> Kind {

@@ -68,6 +68,22 @@ test "an act that's kept in mid-flight goes on in another run" with scenarios {
   })
 }
 
+test "s and a quit keep the act as it's shown after stepping back" with scenarios {
+  to_entry = each("", "\x1b[B")
+  scenarios.run(main.main, autostart: false, () => {
+    first = start()
+    press(first, "pHHHHpKklo{steps(130)}", "Applause 1,277 ")
+    press(first, ",".repeat(30), "Applause 452 ")
+    first.type_text("sup, up\r")
+    quit(first)
+    expect listed() == ["Last time 3 props", "up, up 3 props"]
+
+    second = start()
+    press(second, "b{to_entry}\r,", "Can't step back any further.")
+    press(second, steps(668), "Applause 11,131 ")
+  })
+}
+
 test "Best outlasts a kill and a lesser act, and earns its verdict again" with scenarios {
   scenarios.run(main.main, autostart: false, () => {
     first = start()

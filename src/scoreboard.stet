@@ -119,6 +119,7 @@ table refusal_text(refusal: Refusal) -> Str {
   :cannot_turn          => "A platform doesn't turn."
   :nothing_to_take_back => "Nothing to take back."
   :nothing_to_redo      => "Nothing to redo."
+  :cannot_step_back     => "Can't step back any further."
 }
 
 table hint(is_carrying: Bool, selected: Kind?) -> Str {

@@ -22,8 +22,9 @@ const help = """
   o             add a hoop           x      remove a prop
   u             take back an edit    U      redo it
   s             keep the act         b      open the book of acts
-  space         pause                .      step by one tick
-  f             fast forward         q      quit
+  space         pause                f      fast forward
+  .             step by one tick     ,      step back by one tick
+  q             quit
 
   Press ? or Esc to go back to the ring.
   """
@@ -61,6 +62,7 @@ pub fn show(edit state: App) {
   if ui.is_pressed(:char(' ')) { state.toggle_pace(:paused) }
   if ui.is_pressed(:char('f')) { state.toggle_pace(:fast) }
   if ui.is_pressed(:char('.')) { state.single_step() }
+  if ui.is_pressed(:char(',')) { state.step_back() }
   if ui.is_pressed(:char('s')) { state.prompt = Prompt {} }
   if ui.is_pressed(:char('b')) { state.listing = Listing {} }
   if ui.is_pressed(:char('?')) { state.is_showing_help = true }

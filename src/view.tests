@@ -358,3 +358,110 @@ test "the help and the key line give the keys for taking back and for the book" 
   player.press("?")
   for line in help.lines() { expect player.screen.contains(line) }
 }
+
+const at_limit = "Can't step back any further."
+
+fn Player.step_back(edit self, ticks: Int) {
+  for _ in 1..ticks { @state.step_back() }
+  @press(",")
+}
+
+test "stepping back shows the moment before a miss, and stepping on shows the miss again" {
+  var player = Player.paused()
+  player.step(110)
+  before_miss = copy player.screen
+  player.step(25)
+  after_miss = copy player.screen
+  expect after_miss.contains("Applause 376 ") and after_miss.contains("●")
+
+  player.step_back(25)
+  expect player.screen.contains("Applause 271 ") and not player.screen.contains("●")
+  expect player.state.routine.scene.activity(:pip) is :flying(body, _)
+    and ring.net_height < body.at.y < ring.net_height + 2 * ring.cell_height
+  expect player.screen == before_miss
+  player.step(25)
+  expect player.screen == after_miss
+}
+
+test "a platform that's added after stepping back catches whoever had missed" {
+  var player = Player.paused()
+  player.step(135)
+  player.step_back(35)
+  expect player.screen.contains("Applause 181 ")
+  player.press("p")
+  player.step(12)
+  expect player.state.routine.scene.activity(:pip) is :heading(_, stance) | :waiting(stance)
+    and stance.perch == platform(57, 3).cell
+  expect player.screen.contains("Applause 264 ") and player.screen.contains("0 falls")
+}
+
+test "stepping back reaches 250 ticks behind the furthest tick played" {
+  var player = Player.paused()
+  player.press("pHHHHpKklo")
+  player.step(400)
+  expect player.screen.contains("Applause 5,217 ")
+  player.press(each("", ",,,..."))
+  player.step_back(250)
+  expect player.screen.contains("Applause 1,713 ") and not player.screen.contains(at_limit)
+  player.press(each(",", "..,,,"))
+  expect player.screen.contains("Applause 1,713 ") and player.screen.contains(at_limit)
+}
+
+test "stepping back stops at the start of the run, and at the latest edit" {
+  var player = Player.paused()
+  player.press(",")
+  expect player.screen.contains(at_limit)
+  player.step(1)
+  expect not player.screen.contains(at_limit)
+  player.step(29)
+  expect player.screen.contains("Applause 26 ")
+  player.press("p")
+  player.step(10)
+  expect player.screen.contains("Applause 36 ")
+  player.step_back(10)
+  expect player.screen.contains("Applause 26 ") and not player.screen.contains(at_limit)
+  player.press(",")
+  expect player.screen.contains("Applause 26 ") and player.screen.contains(at_limit)
+  expect player.state.routine.rig.props == [platform(57, 3)]
+  player.press("u")
+  expect player.state.routine.rig.props.is_empty()
+}
+
+test "stepping back leaves U its work" {
+  var player = Player.paused()
+  player.press("pu.....,,U")
+  expect player.state.routine.rig.props == [platform(57, 3)]
+}
+
+test "a comma pauses at any pace, one tick earlier, and the act goes on from there" {
+  (pace_key, ticks) = each(("", 3), ("f", 36))
+  var player = Player.new()
+  player.press(pace_key)
+  player.watch(3)
+  player.press(",")
+  player.watch(3)
+  expect player.screen.contains("PAUSED") and player.state.routine.tally.ticks == ticks - 1
+  (key, more) = each((".", 1), (" ", 2), ("f", 24))
+  player.press(key)
+  player.watch(2)
+  expect player.state.routine.tally.ticks == ticks - 1 + more
+}
+
+test "a comma is part of a name, and does nothing in the book or the help" {
+  var player = Player.paused()
+  player.press("...sup, up\r")
+  expect player.names() == ["up, up"] and player.state.routine.tally.ticks == 3
+  player.press(each(" ?", " b"))
+  shown = copy player.screen
+  player.press(",")
+  expect player.screen == shown and player.state.routine.tally.ticks == 3
+  expect player.state.pace == :normal
+}
+
+test "the help gives the comma, and fits the screen" {
+  var player = Player.new()
+  player.press("?")
+  expect player.screen.contains(",      step back by one tick")
+  expect player.screen.lines()[0].contains("Applause")
+    and player.screen.lines()[23].contains("q quit")
+}

@@ -465,3 +465,126 @@ test "the help gives the comma, and fits the screen" {
   expect player.screen.lines()[0].contains("Applause")
     and player.screen.lines()[23].contains("q quit")
 }
+
+test "stepping back past a verdict withdraws it until its tick, and leaves Best alone" {
+  var player = Player.paused()
+  player.press("pHHHHpKklo")
+  player.expect_endless(768, rating: 406)
+  book = copy player.state.book
+  player.state.note_write(none)
+  player.step(10)
+  player.step_back(10)
+  expect player.screen.contains("★ ENDLESS")
+  player.step_back(100)
+  expect player.screen.contains("No repeat yet") and player.screen.contains("Best 406/s")
+  player.expect_endless(100, rating: 406)
+  expect player.state.book == book and not player.state.is_write_due
+  player.press(",searly\r")
+  expect player.state.book.named[0].kept.rating is none
+}
+
+test "a refused step back pauses, changes nothing else, and is said until something happens" {
+  var player = Player.new()
+  player.press("...{each("p", "pu", "puU", "pmlm", "or", "px", "sone\rb\r")}")
+  paused = player.screen.lines().map(line => copy line)
+  player.press(" ,")
+  for row, line in player.screen.lines() {
+    expect if row == 22 { line.contains(at_limit) } else { line == paused[row] }
+  }
+
+  player.watch(2)
+  expect player.screen.contains(at_limit)
+  player.press(each("l", " ", "f"))
+  player.watch(1)
+  expect not player.screen.contains(at_limit)
+}
+
+test "another refusal outlasts a tick, but not a step back" {
+  var player = Player.paused()
+  player.press("x.")
+  expect player.screen.contains("None of your props")
+  player.press(",")
+  expect not player.screen.contains("None of your props")
+}
+
+test "stepping back goes past a pickup, and leaves the cursor and the carry as they are" {
+  var player = Player.paused()
+  player.press("p.....lpm")
+  picked_up = player.state.routine.act()
+  player.press(",,,")
+  expect player.state.routine.tally.ticks == 2 and player.state.is_carrying
+  expect player.state.cursor == platform(57, 3).cell
+  player.press("l")
+  expect player.state.routine.rig.props == [platform(58, 3)]
+    and player.state.routine.scene.phase == 2
+  player.press("u")
+  expect player.state.routine.act() == picked_up
+}
+
+type Move = forward(u8) | back(u8) | turn_hoop | take_back
+type Moves = List<Move> where it.size <= 8
+
+// Plays the act in README.md, and then a tick for each none, without ever stepping back.
+fn played_straight(script: [Command?]) -> App {
+  var player = Player.paused()
+  player.press("pHHHHpKklo")
+  for entry in script {
+    if entry is some(command) { player.state.obey(command) } else { player.state.single_step() }
+  }
+
+  player.state
+}
+
+// With its colors. The hint's line is left out, since it has the messages and Best.
+fn expect_same_page(state: App, other: App) {
+  (shown, expected) = (draw_page(state).runs(), draw_page(other).runs())
+  expect shown[..22] == expected[..22]
+}
+
+test "the page is that of a run that never played the ticks that were stepped back" (moves: Moves) {
+  // These come first, so that arcs have faded and the verdict is within reach.
+  var script = List<Command?>.filled(700, none), state = played_straight(script)
+  var furthest = 700, latest_edit = 0
+  for move in moves {
+    match move {
+      :forward(ticks) => for _ in 0..ticks {
+        state.single_step()
+        script.push(none)
+        furthest = max(furthest, script.size)
+      }
+      :back(ticks) => for _ in 0..ticks {
+        state.step_back()
+        is_refused = script.size == max(furthest - 250, latest_edit)
+        expect (state.refusal == :cannot_step_back) == is_refused
+        if not is_refused { script.pop() }
+      }
+      :turn_hoop | :take_back => {
+        command: Command = if move is :turn_hoop { :turn } else { :take_back }
+        state.obey(command)
+        if state.refusal is none {
+          script.push(command)
+          (furthest, latest_edit) = (script.size, script.size)
+        }
+      }
+    }
+  }
+
+  straight = played_straight(script)
+  expect_same_page(state, straight)
+  expect state.routine.act() == straight.routine.act() and state.edits == straight.edits
+}
+
+test "every page comes back on the way to the limit, with the arcs and marks that had faded" {
+  var state = App.new(), earlier = List<App>()
+  state.toggle_pace(:paused)
+  for tick in 0..600 {
+    if tick == 300 { state.obey(:add(:platform)) }
+    if tick >= 350 { earlier.push(state) }
+    state.single_step()
+  }
+
+  for then in reverse earlier {
+    state.step_back()
+    expect_same_page(state, then)
+  }
+}

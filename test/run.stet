@@ -55,6 +55,10 @@ fn fill_the_book(terminal: net.Conn, edit screen: tui.Pane) {
   terminal.add(" ".bytes)
   wait_for(terminal, edit screen, "PAUSED")
 
+  // The furthest that it can be stepped back.
+  terminal.add("{".".repeat(600)}{",".repeat(251)}".bytes)
+  wait_for(terminal, edit screen, "Can't step back any further.")
+
   // The largest book, and the most edits to take back, all of that act.
   for number in 1..=30 { terminal.add("sheavy {number}\r".bytes) }
   terminal.add("b{"\x1b[B".repeat(30)}".bytes)

@@ -63,9 +63,9 @@ with 1. With two copies running on one book, the last write wins, so what the ot
 These hold for any props. What's said of later ticks holds until you next change the props.
 
 - **No panics.** A tick, an edit and drawing the page never panic, unless memory runs out or a count
-  such as the applause reaches 2^56. Nor does bringing an act back, or decoding any file's bytes.
-  Ticks and edits always finish. Reading the keys, the dialogs and the terminal library's event loop
-  are only tested.
+  such as the applause reaches 2^56. Nor does stepping back, bringing an act back, or decoding any
+  file's bytes. Ticks, steps back and edits always finish. Reading the keys, the dialogs and the
+  terminal library's event loop are only tested.
 - **Leaps.** A tumbler who jumps by choice clips no hoop, and lands on the predicted platform or the
   predicted end of the seesaw, on the predicted tick. No flier drops through a platform, a
   trampoline or the board unless they've clipped a hoop, and only a trampoline bounces them. That
@@ -87,13 +87,21 @@ These hold for any props. What's said of later ticks holds until you next change
   ticks of coming around, and every lap has the same applause, hoops and falls as the one that was
   judged. That the lap is the shortest one is only tested.
 - **Applause.** The total is the sum of what each tick earned, from the bodies that were flying and
-  the hoops that they cleared on that tick. More of either, and no fewer of the other, earns more.
-  The exact formula and the rating are only tested.
+  the hoops that they cleared on that tick, less the ticks that were stepped back. More of either,
+  and no fewer of the other, earns more. The exact formula and the rating are only tested.
 - **Edits.** Every edit withdraws the verdict. Moving the cursor, picking up or letting go doesn't.
   Whoever loses their platform falls into the net, and nobody else is moved. Props never overlap
   each other, the ladder or the seesaw. A prop is added whenever there's room, removing takes just
   the one under the cursor, and a refused edit changes only the message. Each prop's size, and what
   turning or carrying does to it, are only tested.
+- **Stepping back.** A step back pauses, and gives the scene that was played one tick earlier, less
+  that tick's applause. A tick has the same verdict and count of falls however it was reached. Each
+  tick adds one step to the reach, up to 250, each step back uses one, and an edit or bringing an act
+  back leaves none. With none left, it changes only the pace and the message, which the next tick
+  clears. It never changes the props, the book, the work of `u` and `U`, the cursor or a carry. Going
+  back and then as far forward restores all that the screen is drawn from, apart from the pace and
+  the message, and leaves the book alone. Which arcs and red marks are shown while you're back there
+  is only tested.
 - **Bringing back.** `u`, `U` and the book restore exactly the props and the scene that they hold,
   with no verdict, arcs or carrying, and leave the applause, cursor and pace alone. Each later tick
   follows from those props and that scene alone. Every edit records the act from just before it,
@@ -123,7 +131,7 @@ Queuing, the cues and which key does what are only tested.
 | ring, rigging | The ring's measurements, and the props |
 | motion, hoops, seesaw, flight | The physics, in whole numbers, and predicting an arc |
 | troupe, leap, act | The tumblers, their decision to jump, and one tick of the whole act |
-| applause, tally, routine | Scoring, adding up a stretch of the act, and noticing a loop |
+| applause, tally, routine | Scoring, adding up a stretch of the act, noticing a loop, and undoing a tick |
 | rules, future, verdicts | What's proved of each tick, of many ticks, and of each kind of loop |
 | app, edits, view, main | The player's commands, taking them back, the keys and the terminal |
 | book, book_file, dialogs | The book of acts, its file, and the prompt and the list that use it |

@@ -67,10 +67,32 @@ pub type App {
 }
   claim if @is_carrying { @routine.rig.props.any(prop => prop.cell == @cursor) }
   claim if @act_at_pickup is not none { @is_carrying }
+  claim @applause >= @routine.tally.applause
+  claim not beats_best(@routine.lap, @book)
+  claim @routine.steps.size <= @history.size <= history_ticks
+    and @faded.size <= routine.max_steps_back
+  claim @faded.is_empty() or @history.size == history_ticks
+  claim ends_with_steps(@history, @routine)
   // Every change to the book makes a write due.
   claim every pub method except [note_write] {
     if old @is_write_due or @book != old @book { @is_write_due }
   }
+
+spec fn beats_best(judged: Tally?, book: Book) -> Bool {
+  judged is some(lap)
+    and lap.verdict() == :endless
+    and lap.ticks > 0
+    and lap.applause * ticks_per_second / lap.ticks > (book.best?.rating else -1)
+}
+
+// Whether the history ends with the ticks that can be stepped back.
+spec fn ends_with_steps(history: Deque<Snapshot>, routine: Routine) -> Bool {
+  every i in history.size - routine.steps.size..history.size {
+    history.get(i) is some(snapshot)
+      and snapshot.scene == routine.scene_before(history.size - 1 - i)
+      and snapshot.feat == applause.feat(routine.rig, routine.scene_before(history.size - i))
+  }
+}
 
 pub fn App.new(take book: Book = Book.new()) -> App {
   App { routine: Routine.new(Rig.new(), Scene.opening()), book }
@@ -97,12 +119,27 @@ pub fn App.single_step(edit self) {
   claim never panics except [count_up]
   claim terminates
   claim @has_run(old self, 1)
+  claim @has_only_moved_in_time(old self) or beats_best(@routine.lap, old @book)
 
   @pace = :paused
   @tick()
 }
 
 pub fn App.step_back(edit self) {
+  claim never panics
+  claim terminates
+  claim @routine.rig == old @routine.rig and @has_only_moved_in_time(old self)
+  claim if old @routine.steps.size == 0 {
+    identical(self, App { ..old self, pace: :paused, refusal: :cannot_step_back })
+  } else {
+    @routine.scene == (old @routine).scene_before(1)
+      and @routine.tally.ticks == old @routine.tally.ticks - 1
+      and @routine.steps.size == old @routine.steps.size - 1
+      and (old self).has_run(self, 1)
+      and @pace == :paused
+      and @refusal is none
+  }
+
   @pace = :paused
   feat = @routine.step_back() else {
     @refusal = :cannot_step_back
@@ -112,7 +149,42 @@ pub fn App.step_back(edit self) {
   @refusal = none
   @applause -= feat.points()
   @history.pop_back()
-  if @faded.pop_back() is some(snapshot) { @history.push_front(snapshot) }
+  spec popped = @history
+  prove ends_with_steps(@history, @routine)
+  if @faded.pop_back() is some(snapshot) {
+    @history.push_front(snapshot)
+    prove every i in 1..@history.size { @history[i] == popped[i - 1] }
+  }
+
+  prove ends_with_steps(@history, @routine)
+}
+
+// Whether the book, the edits, the cursor, the carry and the dialogs are all as they were.
+spec fn App.has_only_moved_in_time(self, before: App) -> Bool {
+  (@book, @is_write_due, @write_failure) == (before.book, before.is_write_due, before.write_failure)
+    and (@edits, @act_at_pickup) == (before.edits, before.act_at_pickup)
+    and (@cursor, @is_carrying) == (before.cursor, before.is_carrying)
+    and (@is_showing_help, @prompt, @listing)
+      == (before.is_showing_help, before.prompt, before.listing)
+}
+
+// Nothing calls this. Its claim is that going back and then as far forward changes nothing but the
+// pace and the refusal.
+pub fn step_back_and_forward(edit state: App, ticks: Size) {
+  proved require ticks <= state.routine.steps.size
+  claim state.routine.is_at_same_tick(old state.routine) and state.has_only_moved_in_time(old state)
+  claim state.applause == old state.applause
+  claim state.history == old state.history and state.faded == old state.faded
+
+  if ticks == 0 { return }
+  spec before = state
+  state.step_back()
+  step_back_and_forward(edit state, ticks - 1)
+  prove state.has_only_moved_in_time(before)
+  state.single_step()
+  prove state.routine.tally.ticks == before.routine.tally.ticks
+  proof routine.the_way_to_a_tick_is_forgotten(state.routine, before.routine)
+  prove state.routine.lap == before.routine.lap
 }
 
 // Whether the act has moved on by this many ticks, and the applause has grown by what they earned.
@@ -135,22 +207,32 @@ fn App.tick(edit self) {
         }
 
   claim @book.named == old @book.named and @book.last_time == old @book.last_time
+  claim @refusal != :cannot_step_back
+  claim @routine.tally.ticks == old @routine.tally.ticks + 1
+  claim @routine.steps.size == min(old @routine.steps.size + 1, 250)
 
   feat = @routine.tick()
   @history.push_back(Snapshot { scene: @routine.scene, feat })
-  if @history.size > history_ticks { @faded.push_back(@history.remove(0)) }
+  spec pushed = @history
+  prove ends_with_steps(@history, @routine)
+  if @history.size > history_ticks {
+    @faded.push_back(@history.remove(0))
+    prove every i in 0..@history.size { @history[i] == pushed[i + 1] }
+  }
+
+  prove ends_with_steps(@history, @routine)
   if @faded.size > routine.max_steps_back { @faded.pop_front() }
 
   if @refusal == :cannot_step_back { @refusal = none }
   @applause = count_up(@applause, feat.points())
-  if @endless_rating() is some(earned) and @book.is_beaten_by(earned) {
+  if endless_rating(@routine) is some(earned) and @book.is_beaten_by(earned) {
     @book.keep_as_best(@routine.act(), earned)
     @is_write_due = true
   }
 }
 
-fn App.endless_rating(self) -> Rating? {
-  lap = try @routine.lap
+fn endless_rating(routine: Routine) -> Rating? {
+  lap = try routine.lap
   if lap.verdict() == :endless { rating(lap) } else { none }
 }
 
@@ -214,7 +296,9 @@ pub fn App.bring_back_from_book(edit self, act: Act) {
   @bring_back(act)
 }
 
-fn App.as_kept(self) -> Kept { Kept { act: @routine.act(), rating: @endless_rating() } }
+fn App.as_kept(self) -> Kept {
+  Kept { act: @routine.act(), rating: endless_rating(@routine) }
+}
 
 pub fn App.selected(self) -> Prop? { @routine.rig.prop_at(@cursor) }
 

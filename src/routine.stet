@@ -33,15 +33,29 @@ pub type Routine {
   claim @scene.has_footing(@rig)
   claim @tally.records(@rig, @start, @scene)
   claim every earlier, then in @seen {
-    then.ticks < @tally.ticks and then.records(@rig, @start, earlier)
+    then.ticks < @ticks_searched and earlier.phase == 0 and then.records(@rig, @start, earlier)
   }
   // Until there's a lap, every scene whose phase was 0 has been kept, and none has come back.
-  claim if @lap is none {
-    not @seen.has(@scene) and every tick in 0..@tally.ticks {
-      if later(@rig, @start, tick).phase == 0 {
-        @seen.get(later(@rig, @start, tick))?.ticks == tick
-      }
-    }
+  claim every tick in 0..@ticks_searched {
+    if later(@rig, @start, tick).phase == 0 { @seen.get(later(@rig, @start, tick))?.ticks == tick }
+  }
+  claim if @lap is some(lap) {
+    @ticks_searched <= @tally.ticks
+      and @seen.get(later(@rig, @start, @ticks_searched))?.ticks == @ticks_searched - lap.ticks
+      and lap.records(
+        @rig,
+        later(@rig, @start, @ticks_searched),
+        later(@rig, @start, @ticks_searched),
+      )
+  } else {
+    @ticks_searched == @tally.ticks and not @seen.has(@scene)
+  }
+  // The steps are the latest ticks on this rig, as they really were.
+  claim @steps.size <= max_steps_back and @steps.size <= @tally.ticks
+  claim every i in 0..@steps.size {
+    @steps[i].tally.ticks == @tally.ticks - @steps.size + i
+      and @steps[i].tally.records(@rig, @start, @steps[i].scene)
+      and @steps[i].scene.has_footing(@rig)
   }
   // Once there's a lap, every scene from then on comes back exactly, a lap later.
   claim if @lap is some(lap) { lap.ticks > 0 and lap.records(@rig, @scene, @scene) }
@@ -72,12 +86,30 @@ pub fn Routine.tick(edit self) -> Feat {
   claim @rig == old @rig and @scene == (old @scene).next(@rig) and @start == old @start
   claim result == applause.feat(@rig, old @scene)
   claim if old @lap is not none { @lap == old @lap }
+  claim @tally.ticks == old @tally.ticks + 1 and @steps.size == min(old @steps.size + 1, 250)
+  claim @tally.applause == old @tally.applause + result.points()
 
   prove later(@rig, @scene, 1) == @scene.next(@rig)
   proof if @lap is some(lap) { tally.lap_can_start_later(lap, @rig, @scene, 1) }
   feat = applause.feat(@rig, @scene)
   @steps.push_back(Step { scene: @scene, tally: @tally })
-  if @steps.size > max_steps_back { @steps.pop_front() }
+  spec pushed = @steps
+  prove every i in 0..@steps.size {
+    @steps[i].tally.ticks == @tally.ticks + 1 - @steps.size + i
+      and @steps[i].tally.records(@rig, @start, @steps[i].scene)
+      and @steps[i].scene.has_footing(@rig)
+  }
+
+  if @steps.size > max_steps_back {
+    @steps.pop_front()
+    prove every i in 0..@steps.size { @steps[i] == pushed[i + 1] }
+  }
+
+  prove every i in 0..@steps.size {
+    @steps[i].tally.ticks == @tally.ticks + 1 - @steps.size + i
+      and @steps[i].tally.records(@rig, @start, @steps[i].scene)
+      and @steps[i].scene.has_footing(@rig)
+  }
 
   if @lap is none and @scene.phase == 0 { @seen[@scene] = @tally }
   @tally = @tally.after(@scene, feat)
@@ -97,15 +129,57 @@ pub fn Routine.tick(edit self) -> Feat {
 // Undoes the last tick, with all that the judge learned from it, and returns what had happened in
 // it.
 pub fn Routine.step_back(edit self) -> Feat? {
-  Step { scene, tally } = try @steps.pop_back()
-  if @ticks_searched > tally.ticks {
-    @ticks_searched = tally.ticks
+  claim never panics
+  claim (result is none) == (old @steps.size == 0)
+  claim @rig == old @rig and @start == old @start
+  claim if result is some(feat) {
+    @tally.ticks == old @tally.ticks - 1
+      and @steps.size == old @steps.size - 1
+      and @scene.next(@rig) == old @scene
+      and feat == applause.feat(@rig, @scene)
+      and @tally.applause == old @tally.applause - feat.points()
+      and (@lap is none or @lap == old @lap)
+  } else {
+    identical(self, old self)
+  }
+
+  Step { scene, tally: then } = try @steps.pop_back()
+  if @ticks_searched > then.ticks {
+    @ticks_searched = then.ticks
     @seen.swap_remove(scene)
     @lap = none
   }
 
-  (@scene, @tally) = (scene, tally)
+  proof if @lap is some(lap) {
+    future.ticks_add_up(@rig, @start, @ticks_searched, then.ticks - @ticks_searched)
+    tally.lap_can_start_later(
+      lap,
+      @rig,
+      later(@rig, @start, @ticks_searched),
+      then.ticks - @ticks_searched,
+    )
+  }
+
+  (@scene, @tally) = (scene, then)
   applause.feat(@rig, scene)
+}
+
+// The scene this many ticks ago.
+pub spec fn Routine.scene_before(self, ticks: Int) -> Scene {
+  later(@rig, @start, @tally.ticks - ticks)
+}
+
+pub spec fn Routine.is_at_same_tick(self, other: Routine) -> Bool {
+  (@rig, @scene, @tally, @lap) == (other.rig, other.scene, other.tally, other.lap)
+    and @start == other.start
+    and @steps.size == other.steps.size
+}
+
+// However a tick was reached, by going forward or back, it has the same scene, tally and verdict.
+pub proof fn the_way_to_a_tick_is_forgotten(one: Routine, other: Routine) {
+  require one.rig == other.rig, one.start == other.start, one.tally.ticks == other.tally.ticks
+
+  claim one.scene == other.scene and one.tally == other.tally and one.lap == other.lap
 }
 
 // Whoever loses their platform to an edit is above the net, and lands in it right below.

@@ -68,6 +68,7 @@ pub type App {
   claim if @is_carrying { @routine.rig.props.any(prop => prop.cell == @cursor) }
   claim if @act_at_pickup is not none { @is_carrying }
   claim @applause >= @routine.tally.applause
+  // So a verdict that's reached again after stepping back can't change the book.
   claim not beats_best(@routine.lap, @book)
   claim @routine.steps.size <= @history.size <= history_ticks
     and @faded.size <= routine.max_steps_back
@@ -178,6 +179,12 @@ pub fn step_back_and_forward(edit state: App, ticks: Size) {
 
   if ticks == 0 { return }
   spec before = state
+  spec undone = Snapshot {
+    scene: before.routine.scene,
+    feat: applause.feat(before.routine.rig, before.routine.scene_before(1)),
+  }
+
+  prove before.history.last() == undone
   state.step_back()
   step_back_and_forward(edit state, ticks - 1)
   prove state.has_only_moved_in_time(before)
@@ -185,6 +192,8 @@ pub fn step_back_and_forward(edit state: App, ticks: Size) {
   prove state.routine.tally.ticks == before.routine.tally.ticks
   proof routine.the_way_to_a_tick_is_forgotten(state.routine, before.routine)
   prove state.routine.lap == before.routine.lap
+  prove state.history.last() == undone
+  prove state.history == before.history
 }
 
 // Whether the act has moved on by this many ticks, and the applause has grown by what they earned.

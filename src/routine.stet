@@ -39,6 +39,7 @@ pub type Routine {
   claim every tick in 0..@ticks_searched {
     if later(@rig, @start, tick).phase == 0 { @seen.get(later(@rig, @start, tick))?.ticks == tick }
   }
+  // A lap is the loop that closed on the tick when the search ended.
   claim if @lap is some(lap) {
     @ticks_searched <= @tally.ticks
       and @seen.get(later(@rig, @start, @ticks_searched))?.ticks == @ticks_searched - lap.ticks
@@ -126,8 +127,7 @@ pub fn Routine.tick(edit self) -> Feat {
   feat
 }
 
-// Undoes the last tick, with all that the judge learned from it, and returns what had happened in
-// it.
+// Undoes the last tick, with all that the judge learned from it, and returns that tick's feat.
 pub fn Routine.step_back(edit self) -> Feat? {
   claim never panics
   claim (result is none) == (old @steps.size == 0)

@@ -324,7 +324,7 @@ test "Enter brings an act back, which ends a carry and can be taken back" {
 test "x and then y deletes a named act, and nothing else does" {
   var player = Player.paused()
   player.press("sone\rstwo\rb\x1b[B")
-  keys = each("xy", "y", "xny", "x\ry", "x\x1b[Ay", "x\x1bby", "xxy")
+  keys = each("xy", "y", "xny", "x,y", "x\ry", "x\x1b[Ay", "x\x1bby", "xxy")
   player.press(keys)
   expect player.names().join(" ") == if keys == "xy" { "two" } else { "two one" }
   expect player.selected_entry()

@@ -78,48 +78,50 @@ These hold for any props. What's said of later ticks holds until you next change
   thrown up and outward when somebody lands on the other end. Otherwise they stay put, except that
   the lightest climbs down if the whole troupe is riding. How high a throw goes, and that a bare ring
   gets everybody flying again, are only tested.
-- **Misses.** A miss starts a fall, which goes straight down and ends in the net, where it counts as
-  one fall. Nobody gets down to the floor except out of the net or by a rope. A miss takes a clipped
-  hoop or a touch of the net, but where the net's sides are is only tested.
+- **Misses.** A tumbler misses only by clipping a hoop or touching the net, which also runs up the
+  tent's sides. They then fall straight down into the net, and that counts as one fall. Nobody gets
+  down to the floor except out of the net or by a rope. Where the net's sides are is only tested.
 - **Verdicts.** A routine that's judged endless returns to exactly the same state after each lap,
   forever. Somebody flies in it, and nobody is ever falling or in the net. In a stalled one nobody
   flies, and in one with falls somebody really is in the net. Every loop gets its verdict within 48
   ticks of coming around, and every lap has the same applause, hoops and falls as the one that was
-  judged. That the lap is the shortest one is only tested.
+  judged. That doesn't mean a quick verdict, since a lap can last hours. That the lap is the
+  shortest one is only tested.
 - **Applause.** The total is the sum of what each tick earned, from the bodies that were flying and
   the hoops that they cleared on that tick, less the ticks that were stepped back. More of either,
   and no fewer of the other, earns more. The exact formula and the rating are only tested.
 - **Edits.** Every edit withdraws the verdict. Moving the cursor, picking up or letting go doesn't.
   Whoever loses their platform falls into the net, and nobody else is moved. Props never overlap
   each other, the ladder or the seesaw. A prop is added whenever there's room, removing takes just
-  the one under the cursor, and a refused edit changes only the message. Each prop's size, and what
-  turning or carrying does to it, are only tested.
-- **Stepping back.** A step back pauses, and gives the scene that was played one tick earlier, less
-  that tick's applause. A tick has the same verdict and count of falls however it was reached. Each
-  tick adds one step to the reach, up to 250, each step back uses one, and an edit or bringing an act
-  back leaves none. With none left, it changes only the pace and the message, which the next tick
-  clears. It never changes the props, the book, the work of `u` and `U`, the cursor or a carry. Going
-  back and then as far forward restores all that the screen is drawn from, apart from the pace and
-  the message, and leaves the book alone. Which arcs and red marks are shown while you're back there
-  is only tested.
-- **Bringing back.** `u`, `U` and the book restore exactly the props and the scene that they hold,
-  with no verdict, arcs or carrying, and leave the applause, cursor and pace alone. Each later tick
-  follows from those props and that scene alone. Every edit records the act from just before it,
-  among the last 100, and leaves nothing to redo. A carry records only its first change. That the
-  act it records is still the one from the pickup is only tested.
+  the one under the cursor, and a refused edit changes only the message. How much room the props,
+  the ladder and the seesaw take, and what turning or carrying does to a prop, are only tested.
+- **Stepping back.** A step back pauses, and puts the tumblers, the hoops, the applause, the count of
+  falls and the verdict as they were one tick earlier. It never changes the props, the book, the
+  cursor, a carry, or what `u` and `U` will bring back. Going back and then as far forward with `.`
+  restores all that the screen is drawn from, apart from the pace and the message, and leaves the
+  book alone. With space or `f`, it's proved that the act and the applause go on as before. Which
+  arcs and red marks are shown while you're back there is only tested.
+- **How far back.** Each tick lets you go back one more step, up to 250, and each step back uses one.
+  An edit or bringing an act back leaves none. A step back then only pauses and gives its message,
+  which the next tick clears.
+- **Bringing back.** `u`, `U` and the book restore exactly the act that they hold, with no verdict,
+  arcs or carrying, and leave the applause, cursor and pace alone. It then goes on exactly as it
+  would have. Each of the last 100 edits can be taken back to the act from just before it, and a new
+  edit leaves nothing to redo. That a carry is taken back to its pickup is only tested.
 - **The book.** It never has more than 30 named acts, or two with one name, and keeping or deleting
   one leaves the others alone. On a tick, Best changes only to an endless act that's rated higher,
   and always does then. Which names are allowed, the listing, the need for a `y`, and which endings
   count as a quit are only tested.
-- **The file.** A book that's written decodes to exactly the same book. Every act that's read is
-  checked for overlapping props and for somebody standing on nothing, and no act that's played can
-  fail that check. A file holds no verdict, so each is earned as above. The program writes files
-  only by the standard library's atomic save. That this leaves the old book or the new one after a
-  kill, a power cut or a failing disk is tested by simulation. When it's written, the messages, and
-  that the checksum catches damage are only tested.
+- **The file.** What's written decodes to exactly the same book. Every act that's read is checked for
+  overlapping props and for somebody standing on nothing, and no act that's played can fail that
+  check. A file holds no verdict, so each is earned as above, but its ratings, even Best's, are taken
+  on trust. The program writes files only by the standard library's atomic save. That this leaves
+  the old book or the new one after a kill, a power cut or a failing disk is tested by simulation.
+  When the book is written, that the next run loads it, the messages, and that the checksum catches
+  damage are only tested.
 - **The screen.** The header is given the true total of applause, and the verdict's text begins with
-  "★ ENDLESS" just when the routine is endless. Where those go, and all else that's drawn, is only
-  tested.
+  "★ ENDLESS" just when the routine has been judged endless. Where those go, and all else that's
+  drawn, is only tested.
 
 That nobody leaves the tent is part of a position's type, so it follows from the lack of panics.
 Queuing, the cues and which key does what are only tested.

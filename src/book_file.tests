@@ -20,9 +20,9 @@ fn sample_book() -> Book {
 // These two are for tests that run the whole program.
 pub fn book_in(contents: [u8]) -> Book { decode(contents) else panic("the book is damaged") }
 
-pub fn file_with(name: Str) -> List<u8> {
+pub fn file_with(names: [Text]) -> List<u8> {
   var book = Book.new()
-  book.keep(Entry { name, kept: kept([]) })
+  for name in names { book.keep(Entry { name, kept: kept([]) }) }
   encode(book)
 }
 

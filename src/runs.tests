@@ -1,4 +1,5 @@
 // These tests run the real main several times on one simulated machine, which keeps its book.
+import tasks
 import extra/tui
 import server/scenarios {
   HostProcess, becomes_true, main_host, read_file_bytes, start_command, write_file,
@@ -6,38 +7,43 @@ import server/scenarios {
 import ./book_file
 import ./main
 
-fn screen(run: HostProcess) -> Text {
+pub fn screen(run: HostProcess) -> Text {
   var pane = tui.Pane.new(80, 24, 0)
   _ = pane.push(run.terminal_output().bytes)
   pane.frame(0).text()
 }
 
 // Types the keys, and waits for the screen to show the text.
-fn press(run: HostProcess, keys: Str, expected: Str) {
+pub fn press(run: HostProcess, keys: Str, expected: Str) {
   run.type_text(keys)
   expect becomes_true(1s, () => screen(run).contains(expected))
 }
 
+// Presses Esc by itself.
+pub fn escape(run: HostProcess) {
+  run.type_text("\x1b")
+  _ = tasks.sleep(100ms)
+}
+
 // A new run, paused on the opening scene.
-fn start(arguments: Str = "") -> HostProcess {
+pub fn start(arguments: Str = "") -> HostProcess {
   run = start_command(arguments, has_terminal: true)
   press(run, " ", "PAUSED")
   expect screen(run).contains("0 falls in 0.0s")
   run
 }
 
-fn quit(run: HostProcess) {
+pub fn quit(run: HostProcess) {
   run.type_text("q")
   expect run.wait_for_exit(1s) == 0
 }
 
-fn steps(count: Size) -> Text { ".".repeat(count) }
+pub fn steps(count: Size) -> Text { ".".repeat(count) }
 
-// The lines that a new run's book lists, with single spaces.
-fn listed(arguments: Str = "") -> List<Text> {
-  run = start(arguments)
+// Opens the book, and returns the lines that it lists, with single spaces.
+pub fn open_book(run: HostProcess) -> List<Text> {
   press(run, "b", "The book of acts")
-  lines = screen(run).lines().filter_map(line => {
+  screen(run).lines().filter_map(line => {
     inside = line.split_text("│").get(1)
     if inside is some(text) and text.contains(" prop") {
       text.words().filter(word => word != "›").join(" ")
@@ -45,7 +51,12 @@ fn listed(arguments: Str = "") -> List<Text> {
       none
     }
   })
+}
 
+// What a new run's book lists.
+pub fn listed(arguments: Str = "") -> List<Text> {
+  run = start(arguments)
+  lines = open_book(run)
   quit(run)
   lines
 }
@@ -200,7 +211,7 @@ test "a book that's still unwritten at the end is reported on standard error" wi
 }
 
 // The file has to hold a whole book. Reading it here is quicker than another run.
-fn names_in_file() -> Text {
+pub fn names_in_file() -> Text {
   book = book_file.book_in(read_file_bytes("tumble.book") else panic("there's no file"))
   book.entries().map(entry => copy entry.name).join(", ")
 }
@@ -209,7 +220,7 @@ test "whatever fails during a write, the file holds the old book or the new one"
   set_time_limit(120s)
   (keys, new_names) = each(("stwo\rq", "two, one"), ("pq", "Last time, one"))
   scenarios.run(main.main, autostart: false, () => {
-    write_file("tumble.book", book_file.file_with("one"))
+    write_file("tumble.book", book_file.file_with(["one"]))
     run = start()
     simulate(() => {
       run.type_text(keys)
@@ -217,30 +228,6 @@ test "whatever fails during a write, the file holds the old book or the new one"
     })
 
     expect names_in_file() == "one" or names_in_file() == new_names
-  })
-}
-
-test "with two copies on one book, the last write wins" with scenarios {
-  scenarios.run(main.main, autostart: false, () => {
-    (first, second) = (start(), start())
-    press(first, "sone\ru", "Nothing to take back.")
-    expect listed() == ["one 0 props"]
-    second.type_text("stwo\r")
-    quit(second)
-    quit(first)  // Its book hasn't changed again, so it doesn't write.
-    expect listed() == ["two 0 props"]
-  })
-}
-
-test "two copies that write at once leave one whole book" with scenarios {
-  scenarios.run(main.main, autostart: false, () => {
-    runs = [start(), start()]
-    simulate(only: [], () => {
-      for index, run in runs { run.type_text("sact {index}\rq") }
-      for run in runs { expect run.wait_for_exit(1m) == 0 }
-    })
-
-    expect names_in_file() is "act 0" | "act 1"
   })
 }
 

@@ -1,5 +1,6 @@
 // These tests run several copies of the real main at once, on one book.
-import server/scenarios { read_file_bytes, write_file }
+import tasks
+import server/scenarios { HostProcess, main_host, read_file_bytes, write_file }
 import ./book_file
 import ./main
 import ./runs { escape, listed, names_in_file, open_book, press, quit, screen, start, steps }
@@ -61,5 +62,116 @@ test "two copies that write at once both keep their acts" with scenarios {
     })
 
     expect names_in_file() is "act 0, act 1" | "act 1, act 0"
+  })
+}
+
+// The rest of this file compares three copies with a model, which replays changes one at a time.
+
+// Each copy has its own number of props, so a listing shows whose act it has.
+table Who | keys: Str    | props: Int | rating: Int? {
+  first   | "p"          | 1          | none
+  second  | "pHHHHhhp"   | 2          | 147
+  third   | "pHHHHpKklo" | 3          | 406
+}
+
+type Name = one | two
+type Action = keep(Name) | delete(Name) | earn_verdict | quit_and_restart
+data Step { who: Who, action: Action, is_file_denied: Bool }
+type Steps = List<Step> where it.size <= 10
+
+data Model { best: Who? = none, last_time: Who? = none, named: List<(Name, Who)> = [] }
+
+fn Model.after(self, who: Who, actions: [Action]) -> Model {
+  var model = copy self
+  for action in actions {
+    if action is :keep(name) | :delete(name) { model.named.retain(entry => entry.0 != name) }
+    if action is :keep(name) { model.named.insert(0, (name, who)) }
+    if action is :earn_verdict and model.is_beaten_by(who) { model.best = who }
+    if action is :quit_and_restart { model.last_time = who }
+  }
+
+  model
+}
+
+fn Model.is_beaten_by(self, who: Who) -> Bool { (who.rating else 0) > (@best?.rating else 0) }
+
+// The name of each entry, and its number of props.
+fn Model.lines(self) -> List<Text> {
+  var lines = List<Text>()
+  if @best is some(who) { lines.push("Best {who.props}") }
+  if @last_time is some(who) { lines.push("Last time {who.props}") }
+  lines + @named.map(((name, who)) => "{name.name} {who.props}")
+}
+
+fn without_ratings(lines: [Text]) -> List<Text> { lines.map(line => copy line.cut_text(" prop").0) }
+
+// A copy of the program, with the file as it last saw it and what it hasn't managed to write.
+data Running { who: Who, run: HostProcess, seen: Model, unwritten: List<Action> = [] }
+
+fn Running.new(who: Who, file: Model) -> Running {
+  run = start()
+  run.type_text(who.keys)
+  Running { who, run, seen: file }
+}
+
+fn Running.shown(self) -> Model { @seen.after(@who, @unwritten) }
+
+// Types the keys for an action, and returns whether it changes this copy's book.
+fn Running.perform(self, action: Action) -> Bool {
+  shown = @shown()
+  match action {
+    :keep(name) => {
+      @run.type_text("s{name.name}\r")
+      if shown.named.any(entry => entry.0 == name) {
+        press(@run, "", "Replace")
+        @run.type_text("y")
+      }
+    }
+    :delete(name) => {
+      expect without_ratings(open_book(@run)) == shown.lines()
+      found = shown.lines().find_where(line => line.starts_with(name.name))
+      if found is some(row) { @run.type_text("{"\x1b[B".repeat(row)}xy") }
+      escape(@run)
+      return found is not none
+    }
+    :earn_verdict => {
+      @run.type_text("f")
+      _ = tasks.sleep(3s)
+      press(@run, " ", "PAUSED")
+      return shown.is_beaten_by(@who)
+    }
+    :quit_and_restart => {
+      @run.type_text("q")
+      expect @run.wait_for_exit(1s) is not none
+    }
+  }
+
+  true
+}
+
+test "the book holds what all of its copies have done to it" (plan: Steps) with scenarios {
+  set_time_limit(120s)
+  scenarios.run(main.main, autostart: false, () => {
+    var file = Model {}
+    write_file("tumble.book", book_file.file_with([]))
+    var copies = Who.all.map(who => Running.new(who, file))
+    for step in plan {
+      edit running = copies[Int(step.who)]
+      main_host().edit_disk(disk => if step.is_file_denied { disk.denied = ["tumble.book"] })
+      if step.action is :keep(_) | :delete(_) and not step.is_file_denied { running.seen = file }
+      if running.perform(step.action) {
+        running.unwritten.push(step.action)
+        if not step.is_file_denied {
+          file = file.after(step.who, running.unwritten)
+          (running.seen, running.unwritten) = (file, [])
+        }
+      }
+
+      _ = tasks.sleep(10ms)
+      main_host().edit_disk(disk => disk.denied = [])
+      if step.action is :quit_and_restart { running = Running.new(step.who, file) }
+    }
+
+    expect without_ratings(listed()) == file.lines()
   })
 }

@@ -2,7 +2,7 @@
 import system { FsError }
 import ./act { Act, Scene }
 import ./applause { Feat }
-import ./book { Book, Entry, Kept, Problem, Rating }
+import ./book { Book, Entry, Kept, Problem, Rating, WorkingBook }
 import ./edits { Edits, Undone }
 import ./future
 import ./rigging { Kind, Prop, Refusal, Rig }
@@ -47,7 +47,7 @@ pub type App {
   faded: Deque<Snapshot> = Deque(),
   // Since the program started.
   pub readonly applause: Size = 0,
-  pub readonly book: Book,
+  pub readonly book: WorkingBook,
   // Whether the book has changed since the last try at writing it.
   pub readonly is_write_due: Bool = false,
   // Why that try failed, if it did.
@@ -79,7 +79,7 @@ pub type App {
     if old @is_write_due or @book != old @book { @is_write_due }
   }
 
-spec fn beats_best(judged: Tally?, book: Book) -> Bool {
+spec fn beats_best(judged: Tally?, book: WorkingBook) -> Bool {
   judged is some(lap)
     and lap.verdict() == :endless
     and lap.ticks > 0
@@ -95,8 +95,8 @@ spec fn ends_with_steps(history: Deque<Snapshot>, routine: Routine) -> Bool {
   }
 }
 
-pub fn App.new(take book: Book = Book.new()) -> App {
-  App { routine: Routine.new(Rig.new(), Scene.opening()), book }
+pub fn App.new(filed: Book = Book.new()) -> App {
+  App { routine: Routine.new(Rig.new(), Scene.opening()), book: WorkingBook.new(filed) }
 }
 
 pub fn App.toggle_pace(edit self, pace: Pace) {

@@ -160,15 +160,15 @@ test "the last 100 edits can be taken back and redone, and no more" {
 }
 
 // Its verdict, which is 147 applause a second, comes on tick 528.
-fn with_two_platforms(take book: Book) -> App {
-  var state = App.new(book)
+fn with_two_platforms(book: WorkingBook) -> App {
+  var state = App.new(book.to_file())
   for command in [Command.add(:platform), :move(-34, 0), :add(:platform)] { state.obey(command) }
   state
 }
 
 test "Best is the act on the tick of its verdict, unless an older one is at least as good" {
   older = each(0, 146, 147, 148)
-  var book = Book.new()
+  var book = WorkingBook.new()
   book.keep_as_best(kept([]).act, older)
   var state = with_two_platforms(book), fast = with_two_platforms(book)
   state.run(527)

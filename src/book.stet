@@ -16,6 +16,7 @@ pub data Kept { act: Act, rating: Rating? }
 
 pub data Entry { name: Text, kept: Kept }
 
+// The book as its file holds it.
 pub type Book {
   pub readonly best: Kept? = none,
   pub readonly last_time: Kept? = none,
@@ -32,19 +33,48 @@ pub type Book {
 
 pub Book is Bytes { is_saved = true }
 
+// The book as one copy of the program shows and changes it.
+pub type WorkingBook {
+  pub readonly best: Kept?,
+  pub readonly last_time: Kept?,
+  pub readonly named: List<Entry>,
+}
+  claim if @best is some(best) { best.rating is not none }
+  claim @named.size <= max_named
+  claim every entry in @named { name_problem(entry.name) is none }
+  claim every i in 0..@named.size {
+    every j in 0..i { @named[i].name != @named[j].name }
+  }
+
 pub type Problem = blank_name | long_name | odd_character | reserved_name | full
 
 pub fn Book.new() -> Book { Book {} }
 
+pub fn WorkingBook.new(filed: Book = Book.new()) -> WorkingBook {
+  claim result.shows(filed)
+
+  WorkingBook { best: filed.best, last_time: filed.last_time, named: filed.named }
+}
+
+pub spec fn WorkingBook.shows(self, book: Book) -> Bool {
+  @best == book.best and @last_time == book.last_time and @named == book.named
+}
+
+pub fn WorkingBook.to_file(self) -> Book {
+  claim @shows(result)
+
+  Book { best: @best, last_time: @last_time, named: @named }
+}
+
 // In the order that the book lists them.
-pub fn Book.entries(self) -> List<Entry> {
+pub fn WorkingBook.entries(self) -> List<Entry> {
   var entries = List<Entry>()
   if @best is some(kept) { entries.push(Entry { name: best_name, kept }) }
   if @last_time is some(kept) { entries.push(Entry { name: last_time_name, kept }) }
   entries + @named
 }
 
-pub fn Book.has_named(self, name: Str) -> Bool { @named.any(entry => entry.name == name) }
+pub fn WorkingBook.has_named(self, name: Str) -> Bool { @named.any(entry => entry.name == name) }
 
 fn name_problem(name: Str) -> Problem? {
   if name.is_empty() {
@@ -63,7 +93,7 @@ fn name_problem(name: Str) -> Problem? {
 }
 
 // Keeps an act as the newest, in place of any that has its name.
-pub fn Book.keep(edit self, take entry: Entry) {
+pub fn WorkingBook.keep(edit self, take entry: Entry) {
   claim fails
     == (name_problem(old entry.name) is not none
       or (old @named.size == 30 and not (old self).has_named(old entry.name)))
@@ -81,24 +111,24 @@ pub fn Book.keep(edit self, take entry: Entry) {
   @named = [entry] + others
 }
 
-pub fn Book.delete(edit self, name: Str) {
+pub fn WorkingBook.delete(edit self, name: Str) {
   claim @named == (old @named).filter(entry => entry.name != name)
   claim @best == old @best and @last_time == old @last_time
 
   @named.retain(entry => entry.name != name)
 }
 
-pub fn Book.best_rating(self) -> Rating? { @best?.rating }
+pub fn WorkingBook.best_rating(self) -> Rating? { @best?.rating }
 
 // A tie keeps the older act.
-pub fn Book.is_beaten_by(self, rating: Rating) -> Bool {
+pub fn WorkingBook.is_beaten_by(self, rating: Rating) -> Bool {
   @best_rating() is not some(best) or rating > best
 }
 
-pub fn Book.keep_as_best(edit self, take act: Act, rating: Rating) {
+pub fn WorkingBook.keep_as_best(edit self, take act: Act, rating: Rating) {
   proved require @is_beaten_by(rating)
 
   @best = Kept { act, rating }
 }
 
-pub fn Book.keep_as_last_time(edit self, take kept: Kept) { @last_time = kept }
+pub fn WorkingBook.keep_as_last_time(edit self, take kept: Kept) { @last_time = kept }

@@ -1,12 +1,12 @@
 import ./helpers { kept, platform }
 
-fn book_of(names: [Text]) -> Book {
-  var book = Book.new()
+fn book_of(names: [Text]) -> WorkingBook {
+  var book = WorkingBook.new()
   for name in names { book.keep(Entry { name, kept: kept([]) }) }
   book
 }
 
-fn Book.names(self) -> List<Text> { @entries().map(entry => copy entry.name) }
+fn WorkingBook.names(self) -> List<Text> { @entries().map(entry => copy entry.name) }
 
 test "the book lists Best, Last time, and then the others, newest first" {
   var book = book_of(["one", "two", "three", "two"])

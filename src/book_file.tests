@@ -1,7 +1,7 @@
 import bytes { Bytes }
 import codec
 import ./act { Act, Scene }
-import ./book { Entry, Kept }
+import ./book { Entry, Kept, WorkingBook }
 import ./helpers { hoop, kept, platform, random_rig, rig_of_those_that_fit, trampoline }
 import ./leap { Stance }
 import ./motion { Body }
@@ -9,21 +9,25 @@ import ./rigging { Prop }
 import ./ring { Point }
 import ./troupe { Activity }
 
-fn sample_book() -> Book {
-  var book = Book.new()
+fn sample_book() -> WorkingBook {
+  var book = WorkingBook.new()
   book.keep_as_best(kept([platform(23, 3), platform(57, 3)]).act, 147)
   book.keep_as_last_time(kept([hoop(30, 12, 6)]))
   book.keep(Entry { name: "quick fix", kept: kept([trampoline(60, 9, :leftward)], 12) })
   book
 }
 
+fn file_of(book: WorkingBook) -> List<u8> { encode(book.to_file()) }
+
 // These two are for tests that run the whole program.
-pub fn book_in(contents: [u8]) -> Book { decode(contents) else panic("the book is damaged") }
+pub fn book_in(contents: [u8]) -> WorkingBook {
+  WorkingBook.new(decode(contents) else panic("the book is damaged"))
+}
 
 pub fn file_with(names: [Text]) -> List<u8> {
-  var book = Book.new()
+  var book = WorkingBook.new()
   for name in names { book.keep(Entry { name, kept: kept([]) }) }
-  encode(book)
+  file_of(book)
 }
 
 test "any moment of any act reads back, and so goes on as it would have" (seed: u64, ticks: u8) {
@@ -32,7 +36,7 @@ test "any moment of any act reads back, and so goes on as it would have" (seed: 
   for _ in 0..ticks { scene = scene.next(rig) }
   for _ in 0..100 {
     book.keep_as_last_time(Kept { act: Act.new(rig, scene), rating: none })
-    expect decode(encode(book)) == book
+    expect book_in(file_of(book)) == book
     for _ in 0..3 { scene = scene.next(rig) }
   }
 }
@@ -60,7 +64,7 @@ test "a book that an earlier version wrote still opens" {
 }
 
 test "a file that's cut short, added to or changed in any bit is damaged" {
-  good = encode(sample_book())
+  good = file_of(sample_book())
   expect decode(good + [0]) is none
   for at in 0..good.size {
     expect decode(good[..at]) is none
@@ -75,14 +79,14 @@ test "a file that's cut short, added to or changed in any bit is damaged" {
 test "the fullest book is well within the size that's read" {
   hoops = rig_of_those_that_fit(List.filled_by(80 * 19, at => hoop(at % 80, at / 80, 47)))
   fullest = Kept { act: Act.new(hoops, Scene.opening()), rating: Int.max_value() }
-  var book = Book.new()
+  var book = WorkingBook.new()
   book.keep_as_best(fullest.act, Int.max_value())
   book.keep_as_last_time(fullest)
   for number in 0..30 {
     book.keep(Entry { name: number.zero_pad(20), kept: fullest })
   }
 
-  expect encode(book).size < max_file_size / 50 and decode(encode(book)) == book
+  expect file_of(book).size < max_file_size / 50 and book_in(file_of(book)) == book
 }
 
 // These are written as the book's own types are, but have none of their rules.

@@ -1,8 +1,8 @@
 // The state of the program, and what the player can do to it. It knows nothing about the screen.
-import system { FsError }
 import ./act { Act, Scene }
 import ./applause { Feat }
 import ./book { Book, Entry, Kept, Problem, Rating, WorkingBook }
+import ./book_file { WriteFailure }
 import ./edits { Edits, Undone }
 import ./future
 import ./rigging { Kind, Prop, Refusal, Rig }
@@ -51,7 +51,7 @@ pub type App {
   // Whether the book has changed since the last try at writing it.
   pub readonly is_write_due: Bool = false,
   // Why that try failed, if it did.
-  pub readonly write_failure: FsError? = none,
+  pub readonly write_failure: WriteFailure? = none,
   pub readonly cursor: Cell = Cell { column: 57, row: 3 },
   // Whether the prop under the cursor moves with it.
   pub readonly is_carrying: Bool = false,
@@ -288,11 +288,20 @@ pub fn App.keep_last_time(edit self) {
   @book.keep_as_last_time(kept)
 }
 
-// Even after a failure, the next try waits for the next change.
-pub fn App.note_write(edit self, failure: FsError?) {
+pub fn App.note_write(edit self, written: Book) {
+  require (written.best?.rating else -1) >= (@book.best?.rating else -1)
+  claim @book.shows(written)
+
+  @book = WorkingBook.new(written)
+  @is_write_due = false
+  @write_failure = none
+}
+
+// The next try waits for the next change.
+pub fn App.note_failed_write(edit self, failure: WriteFailure) {
   @is_write_due = false
   @write_failure = failure
-  if failure is not none { @refusal = none }  // It would hide the warning.
+  @refusal = none  // It would hide the warning.
 }
 
 pub fn App.bring_back_from_book(edit self, act: Act) {

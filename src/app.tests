@@ -1,4 +1,4 @@
-import ./helpers { hoop, kept, platform, trampoline }
+import ./helpers { as_filed, hoop, kept, platform, trampoline }
 
 fn after(commands: [Command]) -> App {
   var state = App.new()
@@ -161,7 +161,7 @@ test "the last 100 edits can be taken back and redone, and no more" {
 
 // Its verdict, which is 147 applause a second, comes on tick 528.
 fn with_two_platforms(book: WorkingBook) -> App {
-  var state = App.new(book.to_file())
+  var state = App.new(as_filed(book))
   for command in [Command.add(:platform), :move(-34, 0), :add(:platform)] { state.obey(command) }
   state
 }

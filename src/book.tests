@@ -1,4 +1,4 @@
-import ./helpers { kept, platform }
+import ./helpers { as_filed, kept, platform }
 
 fn book_of(names: [Text]) -> WorkingBook {
   var book = WorkingBook.new()
@@ -34,4 +34,15 @@ test "a book of 30 named acts refuses another, but can replace one" {
   replacement = Entry { name: "act 7", kept: kept([platform(57, 3)]) }
   book.keep(replacement)
   expect book.named.size == 30 and book.named[0] == replacement
+}
+
+test "taking in the file keeps the higher Best, and the file's at a tie" {
+  rating = each(0, 146, 147, 148)
+  (ours, theirs) = (kept([], 147), kept([platform(57, 3)], rating))
+  var book = WorkingBook.new(), other = WorkingBook.new()
+  book.keep_as_best(ours.act, 147)
+  other.keep_as_best(theirs.act, rating)
+  book.take_in(Book.new())
+  book.take_in(as_filed(other))
+  expect book.best == if rating < 147 { ours } else { theirs }
 }

@@ -2,7 +2,8 @@
 import bytes
 import crc
 import io
-import ./book { Book }
+import system { FsError }
+import ./book { Book, WorkingBook }
 
 const checksum_size = 4
 
@@ -10,6 +11,18 @@ const checksum_size = 4
 const max_file_size = 4 << 20
 
 pub data Damaged {}
+
+pub type WriteFailure = disk(FsError) | damaged | too_many_acts
+
+pub WriteFailure is Shown {
+  fn text(self) -> LogLine {
+    match self {
+      :disk(reason) => "{reason}"
+      :damaged => "the file is damaged"
+      :too_many_acts => "it would have over {book.max_named} named acts"
+    }
+  }
+}
 
 // A missing file is an empty book.
 pub fn load(path: Path) -> Book {
@@ -22,13 +35,39 @@ pub fn load(path: Path) -> Book {
   decode(contents) else fail Damaged {}
 }
 
-// `io.save` leaves the whole old file or the whole new one, however it ends.
-pub fn save(path: Path, book: Book) {
-  claim never uses files except [io.save]
-  claim io.save.calls.size == 1
-  claim before io.save(_, contents, _) { decode(contents) == book }
+// Applies this copy's unwritten changes to the file, and returns the book that it then holds.
+// `io.update` makes copies take turns, and leaves the whole old file or the whole new one.
+pub fn save(path: Path, working: WorkingBook) -> Book fails WriteFailure {
+  claim never uses files except [io.update]
+  claim io.update.calls.size == 1
 
-  io.save(path, encode(book))
+  var written = Book.new()
+  io.update(path, max_file_size, contents => {
+    claim if succeeds {
+      decode(result) == written and is_update(contents, working, written)
+    }
+
+    written = updated(contents, working)
+    encode(written)
+  }) catch io.Error(e) {
+    fail WriteFailure.disk(e.reason)
+  }
+
+  written
+}
+
+fn updated(contents: [u8]?, take working: WorkingBook) -> Book {
+  if contents is some(found) {
+    working.take_in(decode(found) else fail WriteFailure.damaged)
+  }
+
+  working.to_file() else fail WriteFailure.too_many_acts
+}
+
+// A damaged file is never replaced, and one that has gone gets this copy's whole book.
+spec fn is_update(contents: [u8]?, working: WorkingBook, written: Book) -> Bool {
+  found = contents else return working.shows(written)
+  decode(found) is some(filed) and working.is_merge(filed, WorkingBook.new(written))
 }
 
 fn encode(book: Book) -> List<u8> { with_checksum(bytes.encode(book)) }

@@ -1,8 +1,8 @@
 import bytes { Bytes }
 import codec
 import ./act { Act, Scene }
-import ./book { Entry, Kept, WorkingBook }
-import ./helpers { hoop, kept, platform, random_rig, rig_of_those_that_fit, trampoline }
+import ./book { Entry, Kept }
+import ./helpers { as_filed, hoop, kept, platform, random_rig, rig_of_those_that_fit, trampoline }
 import ./leap { Stance }
 import ./motion { Body }
 import ./rigging { Prop }
@@ -17,7 +17,7 @@ fn sample_book() -> WorkingBook {
   book
 }
 
-fn file_of(book: WorkingBook) -> List<u8> { encode(book.to_file()) }
+fn file_of(book: WorkingBook) -> List<u8> { encode(as_filed(book)) }
 
 // These two are for tests that run the whole program.
 pub fn book_in(contents: [u8]) -> WorkingBook {
@@ -36,7 +36,7 @@ test "any moment of any act reads back, and so goes on as it would have" (seed: 
   for _ in 0..ticks { scene = scene.next(rig) }
   for _ in 0..100 {
     book.keep_as_last_time(Kept { act: Act.new(rig, scene), rating: none })
-    expect book_in(file_of(book)) == book
+    expect decode(file_of(book)) == as_filed(book)
     for _ in 0..3 { scene = scene.next(rig) }
   }
 }
@@ -86,7 +86,7 @@ test "the fullest book is well within the size that's read" {
     book.keep(Entry { name: number.zero_pad(20), kept: fullest })
   }
 
-  expect file_of(book).size < max_file_size / 50 and book_in(file_of(book)) == book
+  expect file_of(book).size < max_file_size / 50 and decode(file_of(book)) == as_filed(book)
 }
 
 // These are written as the book's own types are, but have none of their rules.

@@ -53,6 +53,30 @@ test "a file that's damaged during a run is left as it is" with scenarios {
   })
 }
 
+test "a write that would make 31 named acts fails, until one is deleted" with scenarios {
+  scenarios.run(main.main, autostart: false, () => {
+    write_file("tumble.book", book_file.file_with(List.filled_by(29, number => "{number}")))
+    (first, second) = (start(), start())
+    press(second, "stwo", "Name: two")
+    press(first, "sone\rU", "Nothing to redo.")
+    full = read_file_bytes("tumble.book")
+    press(second, "\r", "The book couldn't be written: it would have over 30 named acts.")
+    expect read_file_bytes("tumble.book") == full
+    press(second, "b\x1b[Fxy", "Put platforms under")
+    expect names_in_file().starts_with("two, one, 28, ") and names_in_file().ends_with(", 2, 1")
+  })
+}
+
+test "if two copies race for one name, the later write wins" with scenarios {
+  scenarios.run(main.main, autostart: false, () => {
+    (first, second) = (start(), start())
+    press(second, "psone", "Name: one")
+    press(first, "sone\rU", "Nothing to redo.")
+    press(second, "\rU", "Nothing to redo.")
+    expect listed() == ["one 1 prop"]
+  })
+}
+
 test "two copies that write at once both keep their acts" with scenarios {
   scenarios.run(main.main, autostart: false, () => {
     copies = [start(), start()]

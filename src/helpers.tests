@@ -1,7 +1,7 @@
 // Short ways to set up a ring in a test.
 import random
 import ./act { Act, Scene }
-import ./book { Kept, Rating }
+import ./book { Book, Kept, Rating, WorkingBook }
 import ./rigging { Phase, Prop, Rig, Tilt }
 import ./ring { Cell, Column, Row }
 
@@ -52,3 +52,5 @@ pub fn random_rig(seed: u64) -> Rig {
 pub fn kept(props: [Prop], rating: Rating? = none) -> Kept {
   Kept { act: Act.new(rig_of(props), Scene.opening()), rating }
 }
+
+pub fn as_filed(book: WorkingBook) -> Book { book.to_file() else panic("it has too many acts") }

@@ -24,16 +24,16 @@ const time_to_stop = 5s
 
 fn write_book_if_due(path: Path, edit app: App) {
   claim book_file.save.calls.size == if old app.is_write_due { 1 } else { 0 }
-  claim before book_file.save(_, written) { (old app.book).shows(written) }
+  claim before book_file.save(_, written) { written == old app.book }
 
   if not app.is_write_due { return }
 
   // A signal doesn't cut the write short.
-  as_cleanup(() => book_file.save(path, app.book.to_file())) catch e {
-    return app.note_write(e.reason)
+  written = as_cleanup(() => book_file.save(path, app.book)) catch failure {
+    return app.note_failed_write(failure)
   }
 
-  app.note_write(none)
+  app.note_write(written)
 }
 
 // Takes over the terminal, runs the view until it ends, and then puts the terminal back.

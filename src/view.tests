@@ -1,4 +1,4 @@
-import ./helpers { hoop, platform, trampoline }
+import ./helpers { as_filed, hoop, platform, trampoline }
 import ./hoops
 
 // Runs the view with no terminal.
@@ -470,8 +470,8 @@ test "stepping back past a verdict withdraws it until its tick, and leaves Best 
   var player = Player.paused()
   player.press("pHHHHpKklo")
   player.expect_endless(768, rating: 406)
+  player.state.note_write(as_filed(player.state.book))
   book = copy player.state.book
-  player.state.note_write(none)
   player.step(10)
   player.step_back(10)
   expect player.screen.contains("★ ENDLESS")

@@ -23,6 +23,8 @@ None.
 13. Stepping back and then forward by as many ticks leaves the screen as it was, apart from the pace
     and any message, and the act goes on as if I'd never gone back.
 14. Stepping back never changes the props or the book.
+15. An act that I've kept leaves the book only when I replace or delete it, and Best never gets
+    worse, however many copies are running.
 
 ## Other rules that a player would notice
 
@@ -92,5 +94,10 @@ None.
 - The rules also forbid a prop outside the tent or on a fixture, somebody flying or falling below
   the net, and names that the prompt would refuse.
 - A rating in the file is shown in the book and as "Best N/s" without being earned again.
+- A copy waits for as long as another is in the middle of a write.
+- If a copy's unwritten acts don't fit in the file, its book lists them with all of the file's, and
+  refuses new names. They're written once enough acts have been deleted.
+- If the file is replaced by one with a lesser Best, a running copy still shows the better one, and
+  puts it back with its next write.
 - After a failed write, the warning takes the hint's place until a write succeeds. If none has by
   the end, it's repeated on standard error, and the exit code is the usual one.

@@ -56,7 +56,15 @@ the act at your latest quit with props in the ring, by `q` or Ctrl-C.
 The book is `tumble.book` in the current folder, or the FILE of `--book FILE`, and is written
 whenever it changes. If a write fails the program says so, and tries again at the next change. If the
 file is unreadable or damaged, or holds an act that the rules forbid, the program names it and exits
-with 1. With two copies running on one book, the last write wins, so what the other kept is lost.
+with 1.
+
+Several copies can share a book. A write applies that copy's unwritten keeps, deletions and Last time
+to whatever the file holds by then, and keeps the higher-rated Best, or the file's at a tie. `s` and
+`b` first take in the file's changes, so replacing another copy's act needs a `y`. There's one limit:
+**if two copies race for one name, the later write wins,** whether it keeps or deletes. That happens
+when one copy keeps the name while the other has its prompt or book open, or is waiting to retry a
+write. A write fails, and leaves the file alone, if that's damaged or unreadable by then or would
+have over 30 named acts. If the file has gone, the copy writes its whole book.
 
 ## What's proved
 

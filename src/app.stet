@@ -74,8 +74,8 @@ pub type App {
     and @faded.size <= routine.max_steps_back
   claim @faded.is_empty() or @history.size == history_ticks
   claim ends_with_steps(@history, @routine)
-  // Every change to the book makes a write due.
-  claim every pub method except [note_write] {
+  // Every change of this copy's own makes a write due.
+  claim every pub method except [take_in, note_write, note_failed_write] {
     if old @is_write_due or @book != old @book { @is_write_due }
   }
 
@@ -286,6 +286,14 @@ pub fn App.keep_last_time(edit self) {
   kept = @as_kept()
   if @book.last_time != kept or @write_failure is not none { @is_write_due = true }
   @book.keep_as_last_time(kept)
+}
+
+pub fn App.is_using_book(self) -> Bool { @prompt is not none or @listing is not none }
+
+pub fn App.take_in(edit self, filed: Book) {
+  claim identical(self, App { ..old self, book: @book })
+
+  @book.take_in(filed)
 }
 
 pub fn App.note_write(edit self, written: Book) {

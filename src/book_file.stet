@@ -24,12 +24,12 @@ pub WriteFailure is Shown {
   }
 }
 
-// A missing file is an empty book.
-pub fn load(path: Path) -> Book {
+// Returns none if there's no file.
+pub fn load(path: Path) -> Book? {
   claim never uses files except [files.read]
 
   contents = io.read(path, max_bytes: max_file_size) catch io.Error { reason: :missing, .. } {
-    return Book.new()
+    return none
   }
 
   decode(contents) else fail Damaged {}

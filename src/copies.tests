@@ -67,6 +67,56 @@ test "a write that would make 31 named acts fails, until one is deleted" with sc
   })
 }
 
+test "acts that don't fit in the file are shown with all of the file's" with scenarios {
+  scenarios.run(main.main, autostart: false, () => {
+    run = start()
+    press(run, "smine", "Name: mine")
+    write_file("tumble.book", book_file.file_with(List.filled_by(30, number => "{number}")))
+    press(run, "\r", "it would have over 30 named acts")
+    press(run, "s0\r", `Replace "0"?`)
+    press(run, "n\x15another\r", "The book is full.")
+    escape(run)
+    expect open_book(run)[..2] == ["mine 0 props", "29 0 props"]
+  })
+}
+
+test "a quit keeps Last time again if another copy has changed it" with scenarios {
+  scenarios.run(main.main, autostart: false, () => {
+    earlier = start()
+    earlier.type_text("p")
+    quit(earlier)
+    (first, second) = (start(), start())
+    first.type_text("pKo")
+    quit(first)
+    second.type_text("p")
+    quit(second)
+    expect listed() == ["Last time 1 prop"]
+  })
+}
+
+test "taking in another copy's changes writes nothing" with scenarios {
+  scenarios.run(main.main, autostart: false, () => {
+    run = start()
+    write_file("tumble.book", book_file.file_with(["one"]))
+    changes = main_host().edit_disk(disk => disk.changes_tried)
+    expect open_book(run) == ["one 0 props"]
+    quit(run)
+    expect main_host().edit_disk(disk => disk.changes_tried) == changes
+  })
+}
+
+test "if the file has gone, a copy shows its whole book, and then writes it" with scenarios {
+  scenarios.run(main.main, autostart: false, () => {
+    write_file("tumble.book", book_file.file_with(["old"]))
+    run = start()
+    _ = main_host().edit_disk(disk => disk.files.swap_remove("tumble.book"))
+    expect open_book(run) == ["old 0 props"] and read_file_bytes("tumble.book") is none
+    escape(run)
+    press(run, "sone\rU", "Nothing to redo.")
+    expect names_in_file() == "one, old"
+  })
+}
+
 test "if two copies race for one name, the later write wins" with scenarios {
   scenarios.run(main.main, autostart: false, () => {
     (first, second) = (start(), start())

@@ -4,9 +4,11 @@
 import cli
 import io
 import screen_io { ScreenIo }
+import tasks
 import terminal
 import extra/term_ui as ui
 import ./app { App }
+import ./book { Book }
 import ./book_file
 import ./view
 
@@ -21,6 +23,13 @@ claim never uses files except [book_file.load, book_file.save]
 
 // How long the program has to finish after a signal such as SIGTERM.
 const time_to_stop = 5s
+
+// If the file has gone or can't be read, this copy goes on with its own book until it next writes.
+fn take_in_file(path: Path, edit app: App) {
+  // A panic here would undo the key that opened the prompt, and the name would run as commands.
+  found = tasks.isolated(() => book_file.load(path)) catch _ { return }
+  if found is some(filed) { app.take_in(filed) }
+}
 
 fn write_book_if_due(path: Path, edit app: App) {
   claim book_file.save.calls.size == if old app.is_write_due { 1 } else { 0 }
@@ -43,7 +52,9 @@ fn run_on_screen(path: Path, edit app: App) -> ui.Ending {
       edit app,
       ui.Options { uses_mouse: false, uses_alt: false },
       (edit draft, edit provider) => with ui.View = edit provider {
+        was_using_book = draft.is_using_book()
         view.show(edit draft)
+        if draft.is_using_book() and not was_using_book { take_in_file(path, edit draft) }
         write_book_if_due(path, edit draft)
       },
     )
@@ -57,7 +68,7 @@ fn run_on_screen(path: Path, edit app: App) -> ui.Ending {
 pub fn main() -> u8 {
   options = cli.read<Options>("tumble") catch e { return cli.report(e) }
   path: Path = if options.book is some(file) { file.path() } else { "tumble.book" }
-  book = book_file.load(path) catch e {
+  filed = book_file.load(path) catch e {
     problem = match e {
       io.Error(failure) => "can't be read: {failure.reason}"
       book_file.Damaged(_) => "is damaged, or holds an act that the rules forbid"
@@ -67,12 +78,16 @@ pub fn main() -> u8 {
     return 1
   }
 
-  var app = App.new(book)
+  var app = App.new(filed else Book.new())
   ending = run_on_screen(path, edit app) catch e {
     return io.report(1, "tumble: can't use the terminal: {e}")
   }
 
-  if ending is :quit { app.keep_last_time() }
+  if ending is :quit {
+    take_in_file(path, edit app)  // Another copy may have changed Last time.
+    app.keep_last_time()
+  }
+
   write_book_if_due(path, edit app)
   if app.write_failure is some(reason) {
     io.print_error("tumble: the book couldn't be written to {path.display()}: {reason}")

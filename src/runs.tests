@@ -46,7 +46,7 @@ pub fn open_book(run: HostProcess) -> List<Text> {
   screen(run).lines().filter_map(line => {
     inside = line.split_text("│").get(1)
     if inside is some(text) and text.contains(" prop") {
-      text.words().filter(word => word != "›").join(" ")
+      text.words().filter(word => word is not "›" | "┃").join(" ")  // That's the scrollbar.
     } else {
       none
     }
@@ -228,6 +228,13 @@ test "whatever fails during a write, the file holds the old book or the new one"
     })
 
     expect names_in_file() == "one" or names_in_file() == new_names
+  })
+}
+
+test "the prompt opens even if reading the file panics" with scenarios {
+  scenarios.run(main.main, autostart: false, () => {
+    run = start()
+    simulate(replay: "task_panic(Fs.read, 1)", () => press(run, "stwo", "Name: two"))
   })
 }
 

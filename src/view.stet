@@ -53,7 +53,7 @@ const editing_keys: List<(Key, Command)> = [
 ]
 
 pub fn show(edit state: App) {
-  is_waiting = state.prompt is not none or state.listing is not none
+  is_waiting = state.is_using_book()
   if ui.every("tick", 1s / app.ticks_per_second) and not is_waiting { state.run_frame() }
   for (key, command) in editing_keys {
     if ui.is_pressed(key) { state.obey(command) }

@@ -1,7 +1,8 @@
 # Notes
 
 ## Open questions
-None.
+- Should Alt-Esc be ignored like the other Alt keys? Most terminals send it just as they send two
+  quick presses of Esc, so it's taken as those, and closes a dialog.
 
 ## Rules that must always hold
 1. A tumbler jumps by choice only when the arc clips no hoop and ends on something safe. Unless I
@@ -25,6 +26,7 @@ None.
 14. Stepping back never changes the props or the book.
 15. An act that I've kept leaves the book only when I replace or delete it, and Best never gets
     worse, however many copies are running.
+16. Nothing that I type in the name prompt changes the props or quits, except Ctrl-C.
 
 ## Other rules that a player would notice
 
@@ -85,7 +87,8 @@ None.
 - A name that's too long, or isn't printable ASCII, is refused and never cut short. The prompt stays
   open after a refusal. Capitals matter, so "best" is an ordinary name.
 - An act that replaces another is the newest. An act with no props can be kept under a name.
-- When asked for a `y`, Esc closes the book or the prompt, and any other key goes back to it.
+- When asked for a `y`, Esc closes the book or the prompt, and any other key goes back to it. An
+  Alt key leaves the question open.
 - Best and Last time can't be deleted. Ratings are compared as they're shown, in whole numbers.
 - A signal or a closed terminal isn't a quit, so it leaves Last time as it was.
 

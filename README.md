@@ -24,6 +24,9 @@ It looks best in a UTF-8 terminal with 256 colors and at least 80 by 24 characte
 | `,` | Pause, and step back by one tick |
 | `?`, `q` | Show the help, or quit |
 
+Alt keys do nothing. Terminals send them as Esc and a key, so Esc followed at once (within 50 ms) by
+another key counts as Alt.
+
 Dotted arcs show the last ten seconds of flights, and red marks show where people hit the net. A
 loop can take a minute or more to come around, so fast forward while you wait.
 

@@ -151,7 +151,9 @@ test "the file is written when the book changes, and only then" with scenarios {
   scenarios.run(main.main, autostart: false, () => {
     expect listed().is_empty() and read_file_bytes("tumble.book") is none
     first = start()
-    first.type_text("pHHHHhhp{steps(528)}sone\rstwo\rb\x1b[Bxy\x1b.u")
+    first.type_text("pHHHHhhp{steps(528)}sone\rstwo\rb\x1b[Bxy")
+    escape(first)
+    first.type_text(".u")
     quit(first)
     expect listed()
       == ["Best 2 props 147 applause/s", "Last time 1 prop", "one 2 props 147 applause/s"]
@@ -160,7 +162,9 @@ test "the file is written when the book changes, and only then" with scenarios {
     changes = main_host().edit_disk(disk => disk.changes_tried)
     second = start()
     press(second, "b\r{steps(336)}", "★ ENDLESS")
-    second.type_text("sBest\r\x1bb\x1b[B\r")
+    second.type_text("sBest\r")
+    escape(second)
+    second.type_text("b\x1b[B\r")
     quit(second)
     expect main_host().edit_disk(disk => disk.changes_tried) == changes
   })
@@ -234,7 +238,8 @@ test "whatever fails during a write, the file holds the old book or the new one"
 test "the prompt opens even if reading the file panics" with scenarios {
   scenarios.run(main.main, autostart: false, () => {
     run = start()
-    simulate(replay: "task_panic(Fs.read, 1)", () => press(run, "stwo", "Name: two"))
+    simulate(replay: "task_panic(Fs.read, 1)", () => press(run, "stwo\rU", "Nothing to redo."))
+    expect names_in_file() == "two"
   })
 }
 

@@ -11,7 +11,7 @@ fn Player.new(size: (Int, Int) = (80, 24)) -> Player {
 }
 
 fn Player.press(edit self, keys: Str) {
-  @session.send_keys(keys, uses_alt: false)
+  @session.send_keys(keys)
   frame = @session.render((edit provider) => with ui.View = edit provider { show(edit @state) })
   @screen = frame.text()
 }
@@ -324,11 +324,11 @@ test "Enter brings an act back, which ends a carry and can be taken back" {
 test "x and then y deletes a named act, and nothing else does" {
   var player = Player.paused()
   player.press("sone\rstwo\rb\x1b[B")
-  keys = each("xy", "y", "xny", "x,y", "x\ry", "x\x1b[Ay", "x\x1bby", "xxy")
-  player.press(keys)
+  keys = each("xy", "y", "xny", "x,y", "x\ry", "x\x1b[Ay", "x\x1b by", "xxy")
+  for burst in keys.split(' ') { player.press(burst) }
   expect player.names().join(" ") == if keys == "xy" { "two" } else { "two one" }
   expect player.selected_entry()
-    == if keys is "xy" | "x\x1bby" { "two 0 props" } else { "one 0 props" }
+    == if keys is "xy" | "x\x1b by" { "two 0 props" } else { "one 0 props" }
 }
 
 test "Best can't be deleted" {
@@ -345,7 +345,8 @@ test "a full book refuses a new name but replaces an old one, and its last entry
   player.step(528)
   for number in 1..=31 { player.press("sa very long name {number.zero_pad(3)}\r") }
   expect player.screen.contains("The book is full.") and player.state.book.named.size == 30
-  player.press("\x1bsa very long name 007\ry")
+  player.press("\x1b")
+  player.press("sa very long name 007\ry")
   expect player.names()[1] == "a very long name 007" and player.state.book.named.size == 30
   player.press("b" + "\x1b[B".repeat(30))
   expect player.selected_entry() == "a very long name 001 2 props 147 applause/s"

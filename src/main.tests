@@ -25,11 +25,11 @@ test "Ctrl-C isn't a success" {
   expect main() == 130
 }
 
-test "the end of the input isn't a quit, so it doesn't keep Last time" {
+test "the end of the input keeps Last time" {
   run_as_written()
   Stdin.input = copy "p".bytes
   Stdin.stays_open = false
-  expect main() == 130 and not Fs.files.has("tumble.book")
+  expect main() == 130 and Fs.files.has("tumble.book")
 }
 
 test "the terminal is put back after SIGTERM" {

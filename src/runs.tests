@@ -135,12 +135,11 @@ test "Last time is kept by q or Ctrl-C with props in the ring, from any screen" 
   })
 }
 
-test "a signal isn't a quit, and Ctrl-C at a question isn't a yes" with scenarios {
+test "Ctrl-C at a question isn't a yes" with scenarios {
   scenarios.run(main.main, autostart: false, () => {
     first = start()
-    press(first, "sone\rp", "A platform catches")
-    first.signal(:term)
-    expect first.wait_for_exit(1s) is not none and listed() == ["one 0 props"]
+    first.type_text("sone\r")
+    quit(first)
     second = start()
     second.type_text("bx\x03")
     expect second.wait_for_exit(1s) == 130 and listed() == ["one 0 props"]

@@ -1,0 +1,35 @@
+// These tests end the real main in each way that it can end, and look at what's kept.
+import tasks
+import unix { SignalKind }
+import server/scenarios { HostProcess }
+import ./main
+import ./runs { listed, press, screen, start, steps }
+
+type Ending = key(Text) | closed_input | signal(SignalKind)
+
+// Returns the exit code, as a shell reports it.
+fn end(run: HostProcess, ending: Ending) -> Int? {
+  _ = tasks.sleep(10ms)  // A signal would overtake keys that haven't been read.
+  match ending {
+    :key(key) => run.type_text(key)
+    :closed_input => run.close_input()
+    :signal(signal) => run.signal(signal)
+  }
+
+  run.wait_for_exit(1s)
+}
+
+test "the act outlasts a closed terminal or SIGTERM, but half a name doesn't" with scenarios {
+  (keys, ending) = each(("", Ending.closed_input), ("sab", Ending.signal(:term)))
+  scenarios.run(main.main, autostart: false, () => {
+    first = start()
+    press(first, "pHHHHpKklo{steps(100)}{keys}", "Applause 452 ")
+    expect end(first, ending) is not none and listed() == ["Last time 3 props"]
+    expect end(start(), :signal(:term)) == 143
+
+    second = start()
+    press(second, "b\r{steps(667)}", "0 falls in 26.6s")
+    press(second, ".", "★ ENDLESS")
+    expect screen(second).contains("406 applause/s") and screen(second).contains("Applause 11,131 ")
+  })
+}

@@ -1,6 +1,6 @@
 // These tests run several copies of the real main at once, on one book.
 import tasks
-import server/scenarios { HostProcess, main_host, read_file_bytes, write_file }
+import server/scenarios { HostProcess, becomes_true, main_host, read_file_bytes, write_file }
 import ./book_file
 import ./main
 import ./runs { escape, listed, names_in_file, open_book, press, quit, screen, start, steps }
@@ -209,8 +209,9 @@ fn Running.perform(self, action: Action) -> Bool {
       return found is not none
     }
     :earn_verdict => {
+      if @who.rating is none { return false }
       @run.type_text("f")
-      _ = tasks.sleep(3s)
+      expect becomes_true(5s, () => screen(@run).contains("★ ENDLESS"))
       press(@run, " ", "PAUSED")
       return shown.is_beaten_by(@who)
     }
@@ -241,7 +242,7 @@ test "the book holds what all of its copies have done to it" (plan: Steps) with 
         }
       }
 
-      _ = tasks.sleep(10ms)
+      _ = tasks.sleep(100ms)  // Any write has to finish before the file is denied.
       main_host().edit_disk(disk => disk.denied = [])
       if step.action is :quit_and_restart { running = Running.new(step.who, file) }
     }

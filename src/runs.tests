@@ -16,6 +16,7 @@ pub fn screen(run: HostProcess) -> Text {
 // Types the keys, and waits for the screen to show the text.
 pub fn press(run: HostProcess, keys: Str, expected: Str) {
   run.type_text(keys)
+  _ = tasks.sleep(20ms)  // That's usually enough, and saves drawing the frames of a longer wait.
   expect becomes_true(1s, () => screen(run).contains(expected))
 }
 

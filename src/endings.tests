@@ -1,7 +1,7 @@
 // These tests end the real main in each way that it can end, and look at what's kept.
 import tasks
 import unix { SignalKind }
-import server/scenarios { HostProcess }
+import server/scenarios { HostProcess, read_file_bytes }
 import ./main
 import ./runs { listed, press, screen, start, steps }
 
@@ -9,7 +9,7 @@ type Ending = key(Text) | closed_input | signal(SignalKind)
 
 // Returns the exit code, as a shell reports it.
 fn end(run: HostProcess, ending: Ending) -> Int? {
-  _ = tasks.sleep(10ms)  // A signal would overtake keys that haven't been read.
+  _ = tasks.sleep(200ms)  // A signal would overtake keys that haven't been read.
   match ending {
     :key(key) => run.type_text(key)
     :closed_input => run.close_input()
@@ -31,5 +31,28 @@ test "the act outlasts a closed terminal or SIGTERM, but half a name doesn't" wi
     press(second, "b\r{steps(667)}", "0 falls in 26.6s")
     press(second, ".", "★ ENDLESS")
     expect screen(second).contains("406 applause/s") and screen(second).contains("Applause 11,131 ")
+  })
+}
+
+// Every ending but q, with its exit code.
+const interruptions: List<(Ending, Int)> = [
+  (:key("\x03"), 130),
+  (:closed_input, 130),
+  (:signal(:hup), 129),
+  (:signal(:int), 130),
+  (:signal(:quit), 131),
+  (:signal(:term), 143),
+]
+
+test "every ending on every screen leaves the same file as q" with scenarios {
+  (ending, exit_code) = each(interruptions)
+  keys = each("", "?", "shalf", "sone\r", "b", "bx")
+  scenarios.run(main.main, autostart: false, () => {
+    (quitting, interrupted) = (start("--book quit"), start("--book interrupted"))
+    quitting.type_text("sone\rpKo...")
+    interrupted.type_text("sone\rpKo...{keys}")
+    expect end(quitting, :key("q")) == 0 and end(interrupted, ending) == exit_code
+    expect read_file_bytes("interrupted") == read_file_bytes("quit")
+    expect listed("--book interrupted") == ["Last time 2 props", "one 0 props"]
   })
 }

@@ -47,6 +47,9 @@ fn write_book_if_due(path: Path, edit app: App) {
 
 // Takes over the terminal, runs the view until it ends, and then puts the terminal back.
 fn run_on_screen(path: Path, edit app: App) -> ui.Ending {
+  // However the run ends, the act is kept.
+  claim after ui.run returned _ { App.keep_last_time called }
+
   (ending, received) = terminal.full_screen(time_to_stop, screen => with ScreenIo = screen.io() {
     ui.run(
       edit app,

@@ -90,7 +90,7 @@
 - When asked for a `y`, Esc closes the book or the prompt, and any other key goes back to it. An
   Alt key leaves the question open.
 - Best and Last time can't be deleted. Ratings are compared as they're shown, in whole numbers.
-- A signal or a closed terminal isn't a quit, so it leaves Last time as it was.
+- After a signal the program has five seconds to keep Last time, and a second SIGINT ends it at once.
 
 ### The file
 - It has a checksum, so an empty file, or one that was edited by hand, is damaged.

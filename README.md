@@ -51,7 +51,8 @@ make a new edit. An act that's brought back has to earn its verdict again.
 `s` asks for a name of 1 to 20 printable ASCII characters, and Enter keeps the act under it.
 Replacing a name needs a `y`. The book holds 30 named acts, and two more that keep themselves.
 **Best** is the highest-rated endless act of any run, as on the tick of its verdict. **Last time** is
-the act at your latest quit with props in the ring, by `q` or Ctrl-C.
+the act at your latest quit with props in the ring. `q`, Ctrl-C, closing the terminal, SIGHUP, SIGINT,
+SIGQUIT and SIGTERM all keep it, and after a signal the program still ends by that signal.
 
 `b` lists them. Up and down choose, Enter brings the act back, which `u` can take back, and `x` then
 `y` deletes a named act. The act waits while the book or the prompt is open, and Esc closes either.

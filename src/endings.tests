@@ -1,9 +1,10 @@
 // These tests end the real main in each way that it can end, and look at what's kept.
+import sim
 import tasks
 import unix { SignalKind }
 import server/scenarios { HostProcess, read_file_bytes }
 import ./main
-import ./runs { listed, press, screen, start, steps }
+import ./runs { listed, names_in_file, press, screen, start, steps }
 
 type Ending = key(Text) | closed_input | signal(SignalKind)
 
@@ -54,5 +55,19 @@ test "every ending on every screen leaves the same file as q" with scenarios {
     expect end(quitting, :key("q")) == 0 and end(interrupted, ending) == exit_code
     expect read_file_bytes("interrupted") == read_file_bytes("quit")
     expect listed("--book interrupted") == ["Last time 2 props", "one 0 props"]
+  })
+}
+
+test "a signal in the middle of a write loses nothing" with scenarios {
+  (keys, names) = each(("\r", "Last time, one"), ("\x03", "Last time"))
+  operation = each(1..=40)
+  scenarios.run(main.main, autostart: false, () => {
+    run = start()
+    press(run, "psone", "Name: one")
+    (exit_code, sent) =
+      sim.pause_at_file_operation(operation, 1s, () => end(run, :key(keys)), _ => run.signal(:term))
+
+    if operation == 40 { expect sent is none }  // So no operation was left out.
+    if sent is not none { expect exit_code == 143 and names_in_file() == names }
   })
 }

@@ -45,13 +45,19 @@ fn write_book_if_due(path: Path, edit app: App) {
   app.note_write(written)
 }
 
+fn close_book(path: Path, edit app: App) {
+  take_in_file(path, edit app)  // Another copy may have changed Last time.
+  app.keep_last_time()
+  write_book_if_due(path, edit app)
+}
+
 // Takes over the terminal, runs the view until it ends, and then puts the terminal back.
 fn run_on_screen(path: Path, edit app: App) -> ui.Ending {
   // However the run ends, the act is kept.
   claim after ui.run returned _ { App.keep_last_time called }
 
   (ending, received) = terminal.full_screen(time_to_stop, screen => with ScreenIo = screen.io() {
-    ui.run(
+    outcome = ui.run(
       edit app,
       ui.Options { uses_mouse: false },
       (edit draft, edit provider) => with ui.View = edit provider {
@@ -61,6 +67,10 @@ fn run_on_screen(path: Path, edit app: App) -> ui.Ending {
         write_book_if_due(path, edit draft)
       },
     )
+
+    // Signals are only caught in here, and putting a closed terminal back could fail.
+    as_cleanup(() => close_book(path, edit app))
+    outcome
   })
 
   // If a signal stopped the program, it exits by that signal once main has returned.
@@ -86,12 +96,6 @@ pub fn main() -> u8 {
     return io.report(1, "tumble: can't use the terminal: {e}")
   }
 
-  if ending is :quit {
-    take_in_file(path, edit app)  // Another copy may have changed Last time.
-    app.keep_last_time()
-  }
-
-  write_book_if_due(path, edit app)
   if app.write_failure is some(reason) {
     io.print_error("tumble: the book couldn't be written to {path.display()}: {reason}")
   }

@@ -71,12 +71,6 @@ pub fn show(edit state: App) {
   if ui.is_pressed(:char('?')) { state.is_showing_help = true }
   if ui.is_pressed(:char('q')) { ui.quit() }
 
-  // Ctrl-C goes on to end the run, which main can't tell from a terminal that has been closed.
-  ui.intercept_keys(event => {
-    if event is :key(:char('c'), :ctrl) { state.keep_last_time() }
-    false
-  })
-
   ui.canvas((edit frame) => place(edit frame, draw_page(state), state.cursor))
   if state.is_showing_help { show_help(edit state) }
   if state.prompt is some(prompt) { state.prompt = dialogs.ask_for_name(edit state, prompt) }

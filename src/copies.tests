@@ -41,7 +41,7 @@ test "a lesser act in another copy doesn't replace Best" with scenarios {
   })
 }
 
-test "a file that's damaged during a run is left as it is" with scenarios {
+test "a file that's damaged during a run is left as it is, until it has gone" with scenarios {
   scenarios.run(main.main, autostart: false, () => {
     run = start()
     press(run, "sone\rU", "Nothing to redo.")
@@ -50,6 +50,9 @@ test "a file that's damaged during a run is left as it is" with scenarios {
     write_file("tumble.book", half)
     press(run, "stwo\r", "The book couldn't be written: the file is damaged.")
     expect read_file_bytes("tumble.book") == half
+    _ = main_host().edit_disk(disk => disk.files.swap_remove("tumble.book"))
+    quit(run)
+    expect listed() == ["two 0 props", "one 0 props"]
   })
 }
 

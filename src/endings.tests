@@ -2,7 +2,7 @@
 import sim
 import tasks
 import unix { SignalKind }
-import server/scenarios { HostProcess, read_file_bytes }
+import server/scenarios { HostProcess, read_file_bytes, write_file }
 import ./main
 import ./runs { listed, names_in_file, press, screen, start, steps }
 
@@ -69,5 +69,15 @@ test "a signal in the middle of a write loses nothing" with scenarios {
 
     if operation == 40 { expect sent is none }  // So no operation was left out.
     if sent is not none { expect exit_code == 143 and names_in_file() == names }
+  })
+}
+
+test "a quit with a bare ring retries a failed write" with scenarios {
+  scenarios.run(main.main, autostart: false, () => {
+    run = start("--book a/c")
+    press(run, "psone\rx", "The book couldn't be written")
+    write_file("a/other", "")
+    expect end(run, :key("q")) == 0 and run.stderr().is_empty()
+    expect listed("--book a/c") == ["one 1 prop"]
   })
 }

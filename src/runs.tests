@@ -209,7 +209,8 @@ test "a book that's still unwritten at the end is reported on standard error" wi
   scenarios.run(main.main, autostart: false, () => {
     run = start("--book nowhere/my.book")
     run.type_text(each("p", "sone\r"))
-    quit(run)
+    run.type_text("q")
+    expect run.wait_for_exit(1s) == 1
     expect run.stderr().contains("couldn't be written to nowhere/my.book")
   })
 }

@@ -2,7 +2,8 @@
 import sim
 import tasks
 import unix { SignalKind }
-import server/scenarios { HostProcess, read_file_bytes, write_file }
+import server/scenarios { HostProcess, main_host, read_file_bytes, write_file }
+import ./book_file
 import ./main
 import ./runs { listed, names_in_file, press, screen, start, steps }
 
@@ -79,5 +80,35 @@ test "a quit with a bare ring retries a failed write" with scenarios {
     write_file("a/other", "")
     expect end(run, :key("q")) == 0 and run.stderr().is_empty()
     expect listed("--book a/c") == ["one 1 prop"]
+  })
+}
+
+test "every ending retries every kind of unwritten change" with scenarios {
+  set_time_limit(120s)
+  (ending, usual_code) = each([(Ending.key("q"), 0)] + interruptions)
+  (keys, names) = each(
+    ("sone\r", "one, old"),
+    ("psone\r", "Last time, one, old"),
+    ("bxy", ""),
+    ("pHHHHhhp{steps(528)}uu", "Best, old"),
+  )
+
+  is_mended = each(true, false)
+  scenarios.run(main.main, autostart: false, () => {
+    good = book_file.file_with(["old"])
+    write_file("tumble.book", good)
+    run = start()
+    write_file("tumble.book", "")
+    press(run, keys, "the file is damaged")
+    write_file("tumble.book", good)
+    if is_mended {
+      expect end(run, ending) == usual_code and run.stderr().is_empty()
+      expect names_in_file() == names
+    } else {
+      main_host().edit_disk(disk => disk.denied = ["tumble.book"])
+      expect end(run, ending) == if ending == :key("q") { 1 } else { usual_code }
+      expect run.stderr()
+        == "tumble: the book couldn't be written to tumble.book: permission denied\n"
+    }
   })
 }

@@ -46,6 +46,11 @@ fn write_book_if_due(path: Path, edit app: App) {
 }
 
 fn close_book(path: Path, edit app: App) {
+  // Whatever is unwritten gets a last try, and a failure that's left is that try's.
+  claim if old app.is_write_due or old app.write_failure is not none { book_file.save called }
+  claim every book_file.save(_, _) failed failure { app.write_failure == failure }
+  claim app.write_failure is none or book_file.save failed _
+
   take_in_file(path, edit app)  // Another copy may have changed Last time.
   app.keep_last_time()
   write_book_if_due(path, edit app)

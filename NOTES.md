@@ -102,5 +102,4 @@
   refuses new names. They're written once enough acts have been deleted.
 - If the file is replaced by one with a lesser Best, a running copy still shows the better one, and
   puts it back with its next write.
-- After a failed write, the warning takes the hint's place until a write succeeds. If none has by
-  the end, it's repeated on standard error, and the exit code is the usual one.
+- After a failed write, the warning takes the hint's place until a write succeeds.

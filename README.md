@@ -58,9 +58,10 @@ SIGQUIT and SIGTERM all keep it, and after a signal the program still ends by th
 `y` deletes a named act. The act waits while the book or the prompt is open, and Esc closes either.
 
 The book is `tumble.book` in the current folder, or the FILE of `--book FILE`, and is written
-whenever it changes. If a write fails the program says so, and tries again at the next change. If the
-file is unreadable or damaged, or holds an act that the rules forbid, the program names it and exits
-with 1.
+whenever it changes. If a write fails the program says so, and tries again at the next change and
+when it ends. If that last try fails too, standard error says why, and `q` exits with 1. If at the
+start the file is unreadable or damaged, or holds an act that the rules forbid, the program names it
+and exits with 1.
 
 Several copies can share a book. A write applies that copy's unwritten keeps, deletions and Last time
 to whatever the file holds by then, and keeps the higher-rated Best, or the file's at a tie. `s` and

@@ -284,8 +284,9 @@ pub fn App.keep_last_time(edit self) {
 
   if @routine.rig.props.is_empty() { return }
   kept = @as_kept()
-  if @book.last_time != kept or @write_failure is not none { @is_write_due = true }
+  if @book.last_time == kept { return }
   @book.keep_as_last_time(kept)
+  @is_write_due = true
 }
 
 pub fn App.is_using_book(self) -> Bool { @prompt is not none or @listing is not none }
@@ -305,11 +306,15 @@ pub fn App.note_write(edit self, written: Book) {
   @write_failure = none
 }
 
-// The next try waits for the next change.
+// The next try waits for the next change, or the end of the run.
 pub fn App.note_failed_write(edit self, failure: WriteFailure) {
   @is_write_due = false
   @write_failure = failure
   @refusal = none  // It would hide the warning.
+}
+
+pub fn App.retry_failed_write(edit self) {
+  if @write_failure is not none { @is_write_due = true }
 }
 
 pub fn App.bring_back_from_book(edit self, act: Act) {

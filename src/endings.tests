@@ -108,7 +108,7 @@ test "every ending retries every kind of unwritten change" with scenarios {
       main_host().edit_disk(disk => disk.denied = ["tumble.book"])
       expect end(run, ending) == if ending == :key("q") { 1 } else { usual_code }
       expect run.stderr()
-        == "tumble: the book couldn't be written to tumble.book: permission denied\n"
+        == "tumble: the book couldn't be written to tumble.book: access is denied\n"
     }
   })
 }

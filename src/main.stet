@@ -53,6 +53,7 @@ fn close_book(path: Path, edit app: App) {
 
   take_in_file(path, edit app)  // Another copy may have changed Last time.
   app.keep_last_time()
+  app.retry_failed_write()
   write_book_if_due(path, edit app)
 }
 
@@ -106,7 +107,7 @@ pub fn main() -> u8 {
   }
 
   match ending {
-    :quit => 0
+    :quit => if app.write_failure is none { 0 } else { 1 }
     :interrupted => 130  // as a shell reports Ctrl-C
   }
 }

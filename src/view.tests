@@ -274,6 +274,18 @@ test "the act waits while the prompt or the book is open, and goes on after Esc"
   expect player.state.routine.tally.ticks == 2 and player.names().is_empty()
 }
 
+test "the act waits while the help is open, and then goes on at its pace" {
+  (pace_key, ticks) = each((" ", 2), ("f", 24))
+  var player = Player.paused()
+  player.step(135)
+  player.press("{pace_key}?")
+  player.watch(12 * 25)
+  expect player.screen.contains("Applause 376 ") and player.screen.contains(" in 5.4s")
+  player.press("\x1b")
+  player.watch(2)
+  expect player.state.routine.tally.ticks == 135 + ticks
+}
+
 // The words on the screen's line for the book's selected entry.
 fn Player.selected_entry(self) -> Text {
   line = @screen.lines().first_where(row => row.contains("›")) else panic("nothing is selected")

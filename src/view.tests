@@ -286,6 +286,17 @@ test "the act waits while the help is open, and then goes on at its pace" {
   expect player.state.routine.tally.ticks == 135 + ticks
 }
 
+test "after any key, the act moves just when it isn't paused and no dialog covers it" {
+  key = Char(u8(each(32..127)))
+  var player = Player.new()
+  player.press("{key}")
+  if player.session.has_quit() { return }
+  is_held = player.state.pace == :paused or player.screen.contains("╭")  // a dialog's corner
+  ticks = player.state.routine.tally.ticks
+  player.watch(1)
+  expect (player.state.routine.tally.ticks == ticks) == is_held
+}
+
 // The words on the screen's line for the book's selected entry.
 fn Player.selected_entry(self) -> Text {
   line = @screen.lines().first_where(row => row.contains("›")) else panic("nothing is selected")

@@ -55,7 +55,8 @@ the act at your latest quit with props in the ring. `q`, Ctrl-C, closing the ter
 SIGQUIT and SIGTERM all keep it, and after a signal the program still ends by that signal.
 
 `b` lists them. Up and down choose, Enter brings the act back, which `u` can take back, and `x` then
-`y` deletes a named act. The act waits while the book or the prompt is open, and Esc closes either.
+`y` deletes a named act. The act waits while the book, the prompt or the help is open, and Esc closes
+any of them.
 
 The book is `tumble.book` in the current folder, or the FILE of `--book FILE`, and is written
 whenever it changes. If a write fails the program says so, and tries again at the next change and

@@ -56,7 +56,7 @@ pub fn show(edit state: App) {
   // Alt keys do nothing. This comes first, so that no dialog can take one for its plain key.
   ui.intercept_keys(event => event is :key(_, mods) and mods.has_alt)
 
-  is_waiting = state.is_using_book()
+  is_waiting = state.is_showing_help or state.is_using_book()
   if ui.every("tick", 1s / app.ticks_per_second) and not is_waiting { state.run_frame() }
   for (key, command) in editing_keys {
     if ui.is_pressed(key) { state.obey(command) }

@@ -17,8 +17,8 @@ fn wait_for(terminal: net.Conn, edit screen: tui.Pane, text: Str) {
   }
 }
 
-// Starts the program, has `play` type into it, and then quits.
-fn run(play: fn(net.Conn, edit tui.Pane) fails error.Error) {
+// Starts the program, and has `play` type into it.
+fn start(play: fn(exec.Child, net.Conn, edit tui.Pane) fails error.Error) -> exec.Child {
   program = settings.program("PROGRAM") else panic("PROGRAM isn't set")
   options = exec.Start {
     input: :terminal,
@@ -34,11 +34,20 @@ fn run(play: fn(net.Conn, edit tui.Pane) fails error.Error) {
   var screen = tui.Pane.new(80, 24, 0)
   wait_for(terminal, edit screen, "╟─╢")
 
-  play(terminal, edit screen)
-  terminal.add("q".bytes)
+  play(child, terminal, edit screen)
+  child
+}
 
-  // Read to the end, since it can't end while the terminal's buffer is full.
-  while tasks.limit_waits(10s, () => terminal.next()) is not none {}
+// Starts the program, has `play` type into it, and then quits.
+fn run(play: fn(net.Conn, edit tui.Pane) fails error.Error) {
+  child = start((_, terminal, edit screen) => {
+    play(terminal, edit screen)
+    terminal.add("q".bytes)
+
+    // Read to the end, since it can't end while the terminal's buffer is full.
+    while tasks.limit_waits(10s, () => terminal.next()) is not none {}
+  })
+
   if not exec.wait_for_end(child) is :exited(0) { panic("it didn't end cleanly") }
 }
 
@@ -49,7 +58,15 @@ fn fill_the_book(terminal: net.Conn, edit screen: tui.Pane) {
 
   // The heaviest act: a hoop everywhere that one fits, still in fast forward.
   terminal.add("JJ".bytes)
-  for _ in 0..17 { terminal.add("{"H".repeat(10)}{"ol".repeat(80)}k".bytes) }
+  for _ in 0..17 {
+    // Nothing is drawn while keys are waiting, so let it catch up after each row.
+    terminal.add("{"H".repeat(10)}{"ol".repeat(80)}U".bytes)
+    wait_for(terminal, edit screen, "Nothing to redo.")
+    terminal.add("k?".bytes)
+    wait_for(terminal, edit screen, "aim or retime")
+    terminal.add("?".bytes)
+  }
+
   terminal.add("x".bytes)
   wait_for(terminal, edit screen, "None of your props")
   terminal.add(" ".bytes)
@@ -74,7 +91,39 @@ fn bring_back_best(terminal: net.Conn, edit screen: tui.Pane) {
   wait_for(terminal, edit screen, "ENDLESS")
 }
 
+fn expect_last_time(props: Str) {
+  run((terminal, edit screen) => {
+    terminal.add("b".bytes)
+    wait_for(terminal, edit screen, "{"Last time".pad_end(22)}{props}")
+  })
+}
+
+fn close_the_terminal() {
+  child = start((_, terminal, edit screen) => {
+    terminal.add("pshalf".bytes)
+    wait_for(terminal, edit screen, "Name: half")
+    Net.close(terminal)
+  })
+
+  if not exec.wait_for_end(child) is :killed(1) { panic("it didn't end by SIGHUP") }
+  expect_last_time("1 prop")
+}
+
+// Nobody reads the terminal, as when a connection has stalled, so its buffer fills.
+fn stop_on_a_frozen_terminal() {
+  _ = start((child, terminal, edit screen) => {
+    terminal.add("pKof".bytes)
+    wait_for(terminal, edit screen, "FAST")
+    _ = tasks.sleep(3s)
+    if not exec.stop(child, :term, 30s) is :killed(15) { panic("it didn't end by SIGTERM") }
+  })
+
+  expect_last_time("2 props")
+}
+
 fn main() {
   run(fill_the_book)
   run(bring_back_best)
+  close_the_terminal()
+  stop_on_a_frozen_terminal()
 }

@@ -3,6 +3,7 @@ import ./act { Act, Scene }
 import ./applause { Feat }
 import ./book { Book, Entry, Kept, Problem, Rating, WorkingBook }
 import ./book_file { WriteFailure }
+import ./closing { Closing }
 import ./edits { Edits, Undone }
 import ./future
 import ./rigging { Kind, Prop, Refusal, Rig }
@@ -277,16 +278,17 @@ pub fn App.delete_act(edit self, name: Str) {
   @is_write_due = true
 }
 
-pub fn App.keep_last_time(edit self) {
-  claim @book.last_time
-    == if @routine.rig.props.is_empty() { old @book.last_time } else { some(@as_kept()) }
-  claim @book.best == old @book.best and @book.named == old @book.named
+// What would be kept if the run ended now.
+pub fn App.closing(self) -> Closing {
+  claim result.last_time == if @routine.rig.props.is_empty() { none } else { some(@as_kept()) }
+  claim result.book == @book
+  claim result.has_unwritten == (@is_write_due or @write_failure is not none)
 
-  if @routine.rig.props.is_empty() { return }
-  kept = @as_kept()
-  if @book.last_time == kept { return }
-  @book.keep_as_last_time(kept)
-  @is_write_due = true
+  Closing {
+    book: @book,
+    has_unwritten: @is_write_due or @write_failure is not none,
+    last_time: if @routine.rig.props.is_empty() { none } else { @as_kept() },
+  }
 }
 
 pub fn App.is_using_book(self) -> Bool { @prompt is not none or @listing is not none }
@@ -311,10 +313,6 @@ pub fn App.note_failed_write(edit self, failure: WriteFailure) {
   @is_write_due = false
   @write_failure = failure
   @refusal = none  // It would hide the warning.
-}
-
-pub fn App.retry_failed_write(edit self) {
-  if @write_failure is not none { @is_write_due = true }
 }
 
 pub fn App.bring_back_from_book(edit self, act: Act) {

@@ -41,7 +41,7 @@ pub type WorkingBook {
   pub readonly named: List<Entry>,
   // The names that have been kept or deleted since the last write.
   unwritten_names: List<Text> = [],
-  is_last_time_unwritten: Bool = false,
+  pub readonly is_last_time_unwritten: Bool = false,
 }
   claim if @best is some(best) { best.rating is not none }
   claim every entry in @named { name_problem(entry.name) is none }

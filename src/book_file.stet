@@ -3,6 +3,7 @@ import bytes
 import crc
 import io
 import system { FsError }
+import tasks
 import ./book { Book, WorkingBook }
 
 const checksum_size = 4
@@ -33,6 +34,12 @@ pub fn load(path: Path) -> Book? {
   }
 
   decode(contents) else fail Damaged {}
+}
+
+// Returns none if the file has gone or can't be read, which the next write deals with.
+pub fn load_again(path: Path) -> Book? {
+  // A panic here would undo the key that opened the prompt, and the name would run as commands.
+  tasks.isolated(() => load(path)) catch _ { none }
 }
 
 // Applies this copy's unwritten changes to the file, and returns the book that it then holds.

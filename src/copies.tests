@@ -84,6 +84,7 @@ test "acts that don't fit in the file are shown with all of the file's" with sce
 }
 
 test "a quit keeps Last time again if another copy has changed it" with scenarios {
+  is_signal = each(false, true)
   scenarios.run(main.main, autostart: false, () => {
     earlier = start()
     earlier.type_text("p")
@@ -91,8 +92,9 @@ test "a quit keeps Last time again if another copy has changed it" with scenario
     (first, second) = (start(), start())
     first.type_text("pKo")
     quit(first)
-    second.type_text("p")
-    quit(second)
+    press(second, "p", "A platform catches")
+    if is_signal { second.signal(:term) } else { second.type_text("q") }
+    expect second.wait_for_exit(1s) == if is_signal { 143 } else { 0 }
     expect listed() == ["Last time 1 prop"]
   })
 }

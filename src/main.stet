@@ -9,7 +9,8 @@ import terminal
 import extra/term_ui as ui
 import ./app { App }
 import ./book { Book }
-import ./book_file
+import ./book_file { WriteFailure }
+import ./closing { LatestClosing, close_book }
 import ./view
 
 // Build a circus act that keeps itself going. Press ? in the ring for the keys.
@@ -23,13 +24,6 @@ claim never uses files except [book_file.load, book_file.save]
 
 // How long the program has to finish after a signal such as SIGTERM.
 const time_to_stop = 5s
-
-// If the file has gone or can't be read, this copy goes on with its own book until it next writes.
-fn take_in_file(path: Path, edit app: App) {
-  // A panic here would undo the key that opened the prompt, and the name would run as commands.
-  found = tasks.isolated(() => book_file.load(path)) catch _ { return }
-  if found is some(filed) { app.take_in(filed) }
-}
 
 fn write_book_if_due(path: Path, edit app: App) {
   claim book_file.save.calls.size == if old app.is_write_due { 1 } else { 0 }
@@ -45,43 +39,41 @@ fn write_book_if_due(path: Path, edit app: App) {
   app.note_write(written)
 }
 
-fn close_book(path: Path, edit app: App) {
-  // Whatever is unwritten gets a last try, and a failure that's left is that try's.
-  claim if old app.is_write_due or old app.write_failure is not none { book_file.save called }
-  claim every book_file.save(_, _) failed failure { app.write_failure == failure }
-  claim app.write_failure is none or book_file.save failed _
+fn run_view(path: Path, edit app: App) -> ui.Ending {
+  ui.run(edit app, ui.Options { uses_mouse: false }, (edit draft, edit provider) => {
+    was_using_book = draft.is_using_book()
+    with ui.View = edit provider { view.show(edit draft) }
+    LatestClosing.store(draft.closing())  // This comes first, since a signal can arrive in a write.
+    if draft.is_using_book() and not was_using_book and book_file.load_again(path) is some(filed) {
+      draft.take_in(filed)
+    }
 
-  take_in_file(path, edit app)  // Another copy may have changed Last time.
-  app.keep_last_time()
-  app.retry_failed_write()
-  write_book_if_due(path, edit app)
+    write_book_if_due(path, edit draft)
+  })
 }
 
-// Takes over the terminal, runs the view until it ends, and then puts the terminal back.
-fn run_on_screen(path: Path, edit app: App) -> ui.Ending {
-  // However the run ends, the act is kept.
-  claim after ui.run returned _ { App.keep_last_time called }
+// Takes over the terminal, runs the view, closes the book, and puts the terminal back.
+fn run_on_screen(path: Path, edit app: App) -> (ui.Ending, WriteFailure?) {
+  // However the run ends, the book is closed.
+  claim not ui.run called or close_book called
 
-  (ending, received) = terminal.full_screen(time_to_stop, screen => with ScreenIo = screen.io() {
-    outcome = ui.run(
-      edit app,
-      ui.Options { uses_mouse: false },
-      (edit draft, edit provider) => with ui.View = edit provider {
-        was_using_book = draft.is_using_book()
-        view.show(edit draft)
-        if draft.is_using_book() and not was_using_book { take_in_file(path, edit draft) }
-        write_book_if_due(path, edit draft)
-      },
-    )
-
-    // Signals are only caught in here, and putting a closed terminal back could fail.
-    as_cleanup(() => close_book(path, edit app))
-    outcome
+  (outcome, received) = terminal.full_screen(time_to_stop, screen => {
+    // The book is closed in here, where signals are still caught. That takes a second task, because
+    // `ui.run` can't return while the terminal isn't taking output.
+    with ScreenIo = screen.io(), LatestClosing = app.closing() {
+      tasks.race(
+        () => run_view(path, edit app),
+        () => {
+          _ = tasks.sleep(forever)  // until the view ends or a signal arrives
+          as_cleanup(() => close_book(path, LatestClosing.load()))
+        },
+      )
+    }
   })
 
   // If a signal stopped the program, it exits by that signal once main has returned.
   if received is some(signal) { Signals.exit_with_signal(signal) }
-  ending
+  outcome
 }
 
 pub fn main() -> u8 {
@@ -98,16 +90,16 @@ pub fn main() -> u8 {
   }
 
   var app = App.new(filed else Book.new())
-  ending = run_on_screen(path, edit app) catch e {
+  (ending, failure) = run_on_screen(path, edit app) catch e {
     return io.report(1, "tumble: can't use the terminal: {e}")
   }
 
-  if app.write_failure is some(reason) {
+  if failure is some(reason) {
     io.print_error("tumble: the book couldn't be written to {path.display()}: {reason}")
   }
 
   match ending {
-    :quit => if app.write_failure is none { 0 } else { 1 }
+    :quit => if failure is none { 0 } else { 1 }
     :interrupted => 130  // as a shell reports Ctrl-C
   }
 }

@@ -18,7 +18,7 @@ fn wait_for(terminal: net.Conn, edit screen: tui.Pane, text: Str) {
 }
 
 // Starts the program, and has `play` type into it.
-fn start(play: fn(exec.Child, net.Conn, edit tui.Pane) fails error.Error) -> exec.Child {
+fn start(play: fn(net.Conn, edit tui.Pane) fails error.Error) -> exec.Child {
   program = settings.program("PROGRAM") else panic("PROGRAM isn't set")
   options = exec.Start {
     input: :terminal,
@@ -34,13 +34,13 @@ fn start(play: fn(exec.Child, net.Conn, edit tui.Pane) fails error.Error) -> exe
   var screen = tui.Pane.new(80, 24, 0)
   wait_for(terminal, edit screen, "╟─╢")
 
-  play(child, terminal, edit screen)
+  play(terminal, edit screen)
   child
 }
 
 // Starts the program, has `play` type into it, and then quits.
 fn run(play: fn(net.Conn, edit tui.Pane) fails error.Error) {
-  child = start((_, terminal, edit screen) => {
+  child = start((terminal, edit screen) => {
     play(terminal, edit screen)
     terminal.add("q".bytes)
 
@@ -99,7 +99,7 @@ fn expect_last_time(props: Str) {
 }
 
 fn close_the_terminal() {
-  child = start((_, terminal, edit screen) => {
+  child = start((terminal, edit screen) => {
     terminal.add("pshalf".bytes)
     wait_for(terminal, edit screen, "Name: half")
     Net.close(terminal)
@@ -111,13 +111,13 @@ fn close_the_terminal() {
 
 // Nobody reads the terminal, as when a connection has stalled, so its buffer fills.
 fn stop_on_a_frozen_terminal() {
-  _ = start((child, terminal, edit screen) => {
+  child = start((terminal, edit screen) => {
     terminal.add("pKof".bytes)
     wait_for(terminal, edit screen, "FAST")
-    _ = tasks.sleep(3s)
-    if not exec.stop(child, :term, 30s) is :killed(15) { panic("it didn't end by SIGTERM") }
   })
 
+  _ = tasks.sleep(3s)
+  if not exec.stop(child, :term, 30s) is :killed(15) { panic("it didn't end by SIGTERM") }
   expect_last_time("2 props")
 }
 

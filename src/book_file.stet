@@ -38,8 +38,15 @@ pub fn load(path: Path) -> Book? {
 
 // Returns none if the file has gone or can't be read, which the next write deals with.
 pub fn load_again(path: Path) -> Book? {
+  claim never uses files except [files.read]
+
   // A panic here would undo the key that opened the prompt, and the name would run as commands.
-  tasks.isolated(() => load(path)) catch _ { none }
+  tasks.isolated(() => {
+    // Reading a pipe could wait forever.
+    if io.stat(path)?.kind == :file { load(path) } else { none }
+  }) catch _ {
+    none
+  }
 }
 
 // Applies this copy's unwritten changes to the file, and returns the book that it then holds.

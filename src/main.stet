@@ -20,7 +20,7 @@ data Options {
 
 Options is cli.Cli { book as "--book FILE" }
 
-claim never uses files except [book_file.load, book_file.save]
+claim never uses files except [book_file.load, book_file.load_again, book_file.save]
 
 // How long the program has to finish after a signal such as SIGTERM.
 const time_to_stop = 5s

@@ -238,9 +238,10 @@ test "whatever fails during a write, the file holds the old book or the new one"
 
 test "the prompt opens even if reading the file panics" with scenarios {
   scenarios.run(main.main, autostart: false, () => {
+    write_file("tumble.book", book_file.file_with(["one"]))
     run = start()
     simulate(replay: "task_panic(Fs.read, 1)", () => press(run, "stwo\rU", "Nothing to redo."))
-    expect names_in_file() == "two"
+    expect names_in_file() == "two, one"
   })
 }
 

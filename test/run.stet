@@ -1,6 +1,7 @@
 // Types into the built program, PROGRAM, on a terminal of its own, and checks what it draws.
 import error
 import exec
+import io
 import net
 import settings
 import tasks
@@ -18,7 +19,9 @@ fn wait_for(terminal: net.Conn, edit screen: tui.Pane, text: Str) {
 }
 
 // Starts the program, and has `play` type into it.
-fn start(play: fn(net.Conn, edit tui.Pane) fails error.Error) -> exec.Child {
+fn start(
+  play: fn(net.Conn, edit tui.Pane) fails error.Error | io.Error | exec.RunError,
+) -> exec.Child {
   program = settings.program("PROGRAM") else panic("PROGRAM isn't set")
   options = exec.Start {
     input: :terminal,
@@ -39,7 +42,7 @@ fn start(play: fn(net.Conn, edit tui.Pane) fails error.Error) -> exec.Child {
 }
 
 // Starts the program, has `play` type into it, and then quits.
-fn run(play: fn(net.Conn, edit tui.Pane) fails error.Error) {
+fn run(play: fn(net.Conn, edit tui.Pane) fails error.Error | io.Error | exec.RunError) {
   child = start((terminal, edit screen) => {
     play(terminal, edit screen)
     terminal.add("q".bytes)
@@ -121,9 +124,20 @@ fn stop_on_a_frozen_terminal() {
   expect_last_time("2 props")
 }
 
+fn put_a_pipe_in_place_of_the_book() {
+  run((terminal, edit screen) => {
+    io.remove("tumble.book")
+    _ = exec.output("mkfifo tumble.book")
+    terminal.add("sheavy 1\ry".bytes)
+    wait_for(terminal, edit screen, "The book couldn't be written: it's a pipe")
+    io.remove("tumble.book")
+  })
+}
+
 fn main() {
   run(fill_the_book)
   run(bring_back_best)
   close_the_terminal()
   stop_on_a_frozen_terminal()
+  put_a_pipe_in_place_of_the_book()
 }

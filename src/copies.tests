@@ -1,4 +1,5 @@
 // These tests run several copies of the real main at once, on one book.
+import sim
 import tasks
 import server/scenarios { HostProcess, becomes_true, main_host, read_file_bytes, write_file }
 import ./book_file
@@ -141,6 +142,31 @@ test "two copies that write at once both keep their acts" with scenarios {
     })
 
     expect names_in_file() is "act 0, act 1" | "act 1, act 0"
+  })
+}
+
+test "a copy that writes in the middle of another's write waits its turn" with scenarios {
+  operation = each(1..=40)
+  scenarios.run(main.main, autostart: false, () => {
+    write_file("tumble.book", book_file.file_with(["old"]))
+    first = start()
+    press(first, "sone", "Name: one")
+    (_, started) = sim.pause_at_file_operation(
+      operation,
+      1s,
+      () => press(first, "\rU", "Nothing to redo."),
+      _ => {
+        run = start()
+        run.type_text("stwo\r")
+        _ = tasks.sleep(200ms)
+        run
+      },
+    )
+
+    if operation == 40 { expect started is none }  // So no operation was left out.
+    second = started else return
+    quit(second)
+    expect names_in_file() is "one, two, old" | "two, one, old"
   })
 }
 

@@ -79,6 +79,10 @@ pub type App {
   claim every pub method except [take_in, note_write, note_failed_write] {
     if old @is_write_due or @book != old @book { @is_write_due }
   }
+  // Only keeping and deleting give a write a name to change.
+  claim every pub method except [keep_act, delete_act] {
+    @book.unwritten_names == old @book.unwritten_names or @book.unwritten_names.is_empty()
+  }
 
 spec fn beats_best(judged: Tally?, book: WorkingBook) -> Bool {
   judged is some(lap)

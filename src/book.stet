@@ -40,7 +40,7 @@ pub type WorkingBook {
   pub readonly last_time: Kept?,
   pub readonly named: List<Entry>,
   // The names that have been kept or deleted since the last write.
-  unwritten_names: List<Text> = [],
+  pub readonly unwritten_names: List<Text> = [],
   pub readonly is_last_time_unwritten: Bool = false,
 }
   claim if @best is some(best) { best.rating is not none }
@@ -54,7 +54,7 @@ pub type Problem = blank_name | long_name | odd_character | reserved_name | full
 pub fn Book.new() -> Book { Book {} }
 
 pub fn WorkingBook.new(filed: Book = Book.new()) -> WorkingBook {
-  claim result.shows(filed)
+  claim result.shows(filed) and result.unwritten_names.is_empty()
 
   WorkingBook { best: filed.best, last_time: filed.last_time, named: filed.named }
 }

@@ -71,6 +71,15 @@ pub fn save(path: Path, working: WorkingBook) -> Book fails WriteFailure {
 }
 
 fn updated(contents: [u8]?, take working: WorkingBook) -> Book {
+  // Best never gets worse, and an act only leaves the file if this copy replaced or deleted it.
+  claim if succeeds and contents is some(found) {
+    decode(found) is some(filed)
+      and (result.best?.rating else -1) >= (filed.best?.rating else -1)
+      and every entry in filed.named {
+        result.named.has(entry) or (old working.unwritten_names).has(entry.name)
+      }
+  }
+
   if contents is some(found) {
     working.take_in(decode(found) else fail WriteFailure.damaged)
   }

@@ -17,9 +17,10 @@ pub fn close_book(path: Path, closing: Closing) -> WriteFailure? {
   claim every book_file.save(_, _) failed failure { result == failure }
   claim result is none or book_file.save failed _
 
-  // The act is written as Last time, unless it's that already.
+  // The act is written as Last time, unless it's that already, and no more names are changed.
   claim before book_file.save(_, written) {
-    closing.last_time is none or written.last_time == closing.last_time
+    (closing.last_time is none or written.last_time == closing.last_time)
+      and written.unwritten_names == closing.book.unwritten_names
   }
 
   claim last book_file.load_again returned found and {

@@ -102,4 +102,5 @@
   refuses new names. They're written once enough acts have been deleted.
 - If the file is replaced by one with a lesser Best, a running copy still shows the better one, and
   puts it back with its next write.
+- A quit whose act is Last time already changes nothing, so it doesn't rewrite a file that has gone.
 - After a failed write, the warning takes the hint's place until a write succeeds.

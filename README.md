@@ -122,14 +122,21 @@ These hold for any props. What's said of later ticks holds until you next change
   arcs or carrying, and leave the applause, cursor and pace alone. It then goes on exactly as it
   would have. Each of the last 100 edits can be taken back to the act from just before it, and a new
   edit leaves nothing to redo. That a carry is taken back to its pickup is only tested.
-- **The book.** It never has more than 30 named acts, or two with one name, and keeping or deleting
-  one leaves the others alone. On a tick, Best changes only to an endless act that's rated higher,
-  and always does then. Which names are allowed, the listing, the need for a `y`, and which endings
-  count as a quit are only tested.
+- **The book.** Its file never has more than 30 named acts. No two have one name, and keeping or
+  deleting one leaves the others alone. On a tick, Best changes only to an endless act that's rated
+  higher, and always does then. Which names are allowed, the listing and the need for a `y` are only
+  tested.
+- **Several copies.** A write changes only the names that its copy has kept or deleted since its last
+  good write, Last time if it has a new one, and Best if its own is rated higher. It never replaces a
+  file that doesn't decode. That copies take turns, the order of the merged list, and that `s` and
+  `b` read the file are only tested.
+- **Endings.** Closing the book tries a write just when something is unwritten, or there are props
+  and the act isn't Last time already. The failure that it reports is that write's. That each key and
+  signal gets there with the act as it's shown, standard error and the exit codes are only tested.
 - **The file.** What's written decodes to exactly the same book. Every act that's read is checked for
   overlapping props and for somebody standing on nothing, and no act that's played can fail that
   check. A file holds no verdict, so each is earned as above, but its ratings, even Best's, are taken
-  on trust. The program writes files only by the standard library's atomic save. That this leaves
+  on trust. The program writes files only by the standard library's atomic update. That this leaves
   the old book or the new one after a kill, a power cut or a failing disk is tested by simulation.
   When the book is written, that the next run loads it, the messages, and that the checksum catches
   damage are only tested.
@@ -138,7 +145,7 @@ These hold for any props. What's said of later ticks holds until you next change
   drawn, is only tested.
 
 That nobody leaves the tent is part of a position's type, so it follows from the lack of panics.
-Queuing, the cues and which key does what are only tested.
+Queuing, the cues, which key does what, and that the act waits behind a dialog are only tested.
 
 ## The code
 
@@ -150,5 +157,5 @@ Queuing, the cues and which key does what are only tested.
 | applause, tally, routine | Scoring, adding up a stretch of the act, noticing a loop, and undoing a tick |
 | rules, future, verdicts | What's proved of each tick, of many ticks, and of each kind of loop |
 | app, edits, view, main | The player's commands, taking them back, the keys and the terminal |
-| book, book_file, dialogs | The book of acts, its file, and the prompt and the list that use it |
+| book, book_file, closing, dialogs | The book of acts, its file, its last write, and the prompt and the list |
 | drawing, scenery, figures, picture, scoreboard | What the screen shows |

@@ -1,5 +1,7 @@
 # Reviews
 
+The owner has decided all ten cases below. Cases 1, 2, 4, 7 and 10 are fixed, and the rest stay.
+
 ## 2027-01-08, at 6638057: no bug found
 
 Keys below start paused on the opening scene, with no book.

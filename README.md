@@ -27,8 +27,8 @@ It looks best in a UTF-8 terminal with 256 colors and at least 80 by 24 characte
 Alt keys do nothing. Terminals send them as Esc and a key, so Esc followed at once (within 50 ms) by
 another key counts as Alt.
 
-Dotted arcs show the last ten seconds of flights, and red marks show where people hit the net. A
-loop can take a minute or more to come around, so fast forward while you wait.
+Dotted arcs show the last ten seconds of flights, and red marks show where people hit the net. Fast
+forward while you wait for a loop to come around.
 
 If you missed something, `,` takes the act, the applause and the verdict back a tick at a time. It
 reaches 250 ticks, or ten seconds, behind the furthest tick played, but never past the start of the
@@ -71,6 +71,18 @@ to whatever the file holds by then, and keeps the higher-rated Best, or the file
 when one copy keeps the name while the other has its prompt or book open, or is waiting to retry a
 write. A write fails, and leaves the file alone, if that's damaged or unreadable by then or would
 have over 30 named acts. If the file has gone, the copy writes its whole book.
+
+## Known limits
+
+- **A verdict can take hours.** The act has to come all the way around first, and a few laps are
+  that long. Until then the screen says "No repeat yet".
+- **Taking back a carry can go forward in time.** `u` returns to the moment when you picked the prop
+  up, even if you stepped back from there before you moved it.
+- **A wrong rating in the file stays as Best.** The file's ratings are shown without being earned
+  again, so a forged one is replaced only by a higher one.
+- **A tumbler can pass up a safe leap, and then take the rope.** They wait in the hope of a better
+  leap, and may have none at all on their last cue.
+- **With a rider on each end of the seesaw, one is drawn sunk into the board.**
 
 ## What's proved
 

@@ -1,21 +1,13 @@
-import ./helpers { as_filed, kept, platform }
-
-fn book_of(names: [Text]) -> WorkingBook {
-  var book = WorkingBook.new()
-  for name in names { book.keep(Entry { name, kept: kept([]) }) }
-  book
-}
-
-fn WorkingBook.names(self) -> List<Text> { @entries().map(entry => copy entry.name) }
+import ./helpers { as_filed, book_of, kept, names_in, platform }
 
 test "the book lists Best, Last time, and then the others, newest first" {
   var book = book_of(["one", "two", "three", "two"])
-  expect book.names() == ["two", "three", "one"]
+  expect names_in(book) == ["two", "three", "one"]
   book.keep_as_last_time(kept([platform(57, 3)]))
   book.keep_as_best(kept([]).act, 0)
   book.delete(each("Best", "Last time", "four"))
   book.delete("three")
-  expect book.names() == ["Best", "Last time", "two", "one"]
+  expect names_in(book) == ["Best", "Last time", "two", "one"]
 }
 
 test "a name is 1 to 20 printable ASCII characters, and not one of the book's own" {

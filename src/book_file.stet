@@ -93,7 +93,7 @@ spec fn is_update(contents: [u8]?, working: WorkingBook, written: Book) -> Bool 
   decode(found) is some(filed) and working.is_merge(filed, WorkingBook.new(written))
 }
 
-fn encode(book: Book) -> List<u8> { with_checksum(bytes.encode(book)) }
+pub fn encode(book: Book) -> List<u8> { with_checksum(bytes.encode(book)) }
 
 fn with_checksum(take body: List<u8>) -> List<u8> {
   body.put_be32(crc.crc32(0, body))
@@ -101,7 +101,7 @@ fn with_checksum(take body: List<u8>) -> List<u8> {
 }
 
 // The reader tests the claims of `Book`, `Act` and `Rig`, so it refuses what the rules forbid.
-fn decode(contents: [u8]) -> Book? {
+pub fn decode(contents: [u8]) -> Book? {
   claim never panics
 
   end = try Size.of(contents.size - checksum_size)

@@ -2,7 +2,10 @@ import bytes { Bytes }
 import codec
 import ./act { Act, Scene }
 import ./book { Entry, Kept }
-import ./helpers { as_filed, hoop, kept, platform, random_rig, rig_of_those_that_fit, trampoline }
+import ./helpers {
+  as_filed, book_in, file_of, hoop, kept, names_in, platform, random_rig, rig_of_those_that_fit,
+  trampoline,
+}
 import ./leap { Stance }
 import ./motion { Body }
 import ./rigging { Prop }
@@ -15,19 +18,6 @@ fn sample_book() -> WorkingBook {
   book.keep_as_last_time(kept([hoop(30, 12, 6)]))
   book.keep(Entry { name: "quick fix", kept: kept([trampoline(60, 9, :leftward)], 12) })
   book
-}
-
-fn file_of(book: WorkingBook) -> List<u8> { encode(as_filed(book)) }
-
-// These two are for tests that run the whole program.
-pub fn book_in(contents: [u8]) -> WorkingBook {
-  WorkingBook.new(decode(contents) else panic("the book is damaged"))
-}
-
-pub fn file_with(names: [Text]) -> List<u8> {
-  var book = WorkingBook.new()
-  for name in names { book.keep(Entry { name, kept: kept([]) }) }
-  file_of(book)
 }
 
 test "any moment of any act reads back, and so goes on as it would have" (seed: u64, ticks: u8) {
@@ -57,7 +47,7 @@ const earlier_book = """
 
 test "a book that an earlier version wrote still opens" {
   book = book_in(codec.from_hex(earlier_book.lines().join("")) else panic("it's hex"))
-  expect book.entries().map(entry => copy entry.name) == ["Best", "Last time", "old one"]
+  expect names_in(book) == ["Best", "Last time", "old one"]
   props: List<Prop> = [platform(57, 3), platform(25, 3), hoop(26, 8)]
   expect book.best_rating() == 400 and book.named[0].kept.act.rig.props == props
   expect book.last_time is some(last) and last.act.rig.props == props + [trampoline(26, 12)]

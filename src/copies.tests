@@ -2,9 +2,9 @@
 import sim
 import tasks
 import server/scenarios { HostProcess, becomes_true, main_host, read_file_bytes, write_file }
-import ./book_file
+import ./helpers { file_with }
 import ./main
-import ./runs { escape, listed, names_in_file, open_book, press, quit, screen, start, steps }
+import ./run_helpers { escape, listed, names_in_file, open_book, press, quit, screen, start, steps }
 
 test "quitting a forgotten copy leaves what another copy kept" with scenarios {
   scenarios.run(main.main, autostart: false, () => {
@@ -21,7 +21,7 @@ test "quitting a forgotten copy leaves what another copy kept" with scenarios {
 
 test "replacing another copy's act needs a y, and what it deleted stays deleted" with scenarios {
   scenarios.run(main.main, autostart: false, () => {
-    write_file("tumble.book", book_file.file_with(["old"]))
+    write_file("tumble.book", file_with(["old"]))
     (first, second) = (start(), start())
     press(first, "bxy", "The book is empty.")
     escape(first)
@@ -59,7 +59,7 @@ test "a file that's damaged during a run is left as it is, until it has gone" wi
 
 test "a write that would make 31 named acts fails, until one is deleted" with scenarios {
   scenarios.run(main.main, autostart: false, () => {
-    write_file("tumble.book", book_file.file_with(List.filled_by(29, number => "{number}")))
+    write_file("tumble.book", file_with(List.filled_by(29, number => "{number}")))
     (first, second) = (start(), start())
     press(second, "stwo", "Name: two")
     press(first, "sone\rU", "Nothing to redo.")
@@ -75,7 +75,7 @@ test "acts that don't fit in the file are shown with all of the file's" with sce
   scenarios.run(main.main, autostart: false, () => {
     run = start()
     press(run, "smine", "Name: mine")
-    write_file("tumble.book", book_file.file_with(List.filled_by(30, number => "{number}")))
+    write_file("tumble.book", file_with(List.filled_by(30, number => "{number}")))
     press(run, "\r", "it would have over 30 named acts")
     press(run, "s0\r", `Replace "0"?`)
     press(run, "n\x15another\r", "The book is full.")
@@ -103,7 +103,7 @@ test "a quit keeps Last time again if another copy has changed it" with scenario
 test "taking in another copy's changes writes nothing" with scenarios {
   scenarios.run(main.main, autostart: false, () => {
     run = start()
-    write_file("tumble.book", book_file.file_with(["one"]))
+    write_file("tumble.book", file_with(["one"]))
     changes = main_host().edit_disk(disk => disk.changes_tried)
     expect open_book(run) == ["one 0 props"]
     quit(run)
@@ -113,7 +113,7 @@ test "taking in another copy's changes writes nothing" with scenarios {
 
 test "if the file has gone, a copy shows its whole book, and then writes it" with scenarios {
   scenarios.run(main.main, autostart: false, () => {
-    write_file("tumble.book", book_file.file_with(["old"]))
+    write_file("tumble.book", file_with(["old"]))
     run = start()
     _ = main_host().edit_disk(disk => disk.files.swap_remove("tumble.book"))
     expect open_book(run) == ["old 0 props"] and read_file_bytes("tumble.book") is none
@@ -148,7 +148,7 @@ test "two copies that write at once both keep their acts" with scenarios {
 test "a copy that writes in the middle of another's write waits its turn" with scenarios {
   operation = each(1..=40)
   scenarios.run(main.main, autostart: false, () => {
-    write_file("tumble.book", book_file.file_with(["old"]))
+    write_file("tumble.book", file_with(["old"]))
     first = start()
     press(first, "sone", "Name: one")
     (_, started) = sim.pause_at_file_operation(
@@ -259,7 +259,7 @@ test "the book holds what all of its copies have done to it" (plan: Steps) with 
   set_time_limit(120s)
   scenarios.run(main.main, autostart: false, () => {
     var file = Model {}
-    write_file("tumble.book", book_file.file_with([]))
+    write_file("tumble.book", file_with([]))
     var copies = Who.all.map(who => Running.new(who, file))
     for step in plan {
       edit running = copies[Int(step.who)]

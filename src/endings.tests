@@ -3,9 +3,9 @@ import sim
 import tasks
 import unix { SignalKind }
 import server/scenarios { HostProcess, main_host, read_file_bytes, write_file }
-import ./book_file
+import ./helpers { file_with }
 import ./main
-import ./runs { listed, names_in_file, press, screen, start, steps }
+import ./run_helpers { listed, names_in_file, press, screen, start, steps }
 
 type Ending = key(Text) | closed_input | signal(SignalKind)
 
@@ -95,7 +95,7 @@ test "every ending retries every kind of unwritten change" with scenarios {
 
   is_mended = each(true, false)
   scenarios.run(main.main, autostart: false, () => {
-    good = book_file.file_with(["old"])
+    good = file_with(["old"])
     write_file("tumble.book", good)
     run = start()
     write_file("tumble.book", "")

@@ -1,9 +1,11 @@
-// Short ways to set up a ring in a test.
+// Short ways to set up a ring or a book in a test, and to read one back.
 import random
 import ./act { Act, Scene }
-import ./book { Book, Kept, Rating, WorkingBook }
+import ./book { Book, Entry, Kept, Rating, WorkingBook }
+import ./book_file
 import ./rigging { Phase, Prop, Rig, Tilt }
 import ./ring { Cell, Column, Row }
+import ./routine { Routine }
 
 pub fn platform(column: Column, row: Row) -> Prop {
   Prop { kind: :platform, cell: Cell { column, row } }
@@ -48,9 +50,45 @@ pub fn random_rig(seed: u64) -> Rig {
   rig_of_those_that_fit(props)
 }
 
+// Runs the act from its opening until it repeats, or for `limit` ticks.
+pub fn run_to_verdict(take rig: Rig, limit: Int = 20_000) -> Routine {
+  var routine = Routine.new(rig, Scene.opening())
+  while routine.lap is none and routine.tally.ticks < limit { _ = routine.tick() }
+  routine
+}
+
 // These props at the opening scene, as the book would keep them.
 pub fn kept(props: [Prop], rating: Rating? = none) -> Kept {
   Kept { act: Act.new(rig_of(props), Scene.opening()), rating }
 }
 
 pub fn as_filed(book: WorkingBook) -> Book { book.to_file() else panic("it has too many acts") }
+
+// A bare ring is kept under each name in turn, so the last is the newest.
+pub fn book_of(names: [Text]) -> WorkingBook {
+  var book = WorkingBook.new()
+  for name in names { book.keep(Entry { name, kept: kept([]) }) }
+  book
+}
+
+pub fn names_in(book: WorkingBook) -> List<Text> { book.entries().map(entry => copy entry.name) }
+
+pub fn file_of(book: WorkingBook) -> List<u8> { book_file.encode(as_filed(book)) }
+
+pub fn file_with(names: [Text]) -> List<u8> { file_of(book_of(names)) }
+
+pub fn book_in(contents: [u8]) -> WorkingBook {
+  WorkingBook.new(book_file.decode(contents) else panic("the book is damaged"))
+}
+
+// A line of the open book, with single spaces between its words.
+pub data BookRow { words: Text, is_selected: Bool }
+
+pub fn book_rows(screen: Str) -> List<BookRow> {
+  screen.lines().filter_map(line => {
+    inside = try line.split_text("│").get(1)
+    if not inside.contains(" prop") { return none }
+    words = inside.words().filter(word => word is not "›" | "┃")  // the mark and the scrollbar
+    BookRow { words: words.join(" "), is_selected: inside.contains("›") }
+  })
+}

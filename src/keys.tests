@@ -3,7 +3,7 @@ import random
 import tasks
 import server/scenarios
 import ./main
-import ./runs { escape, open_book, press, screen, start, steps }
+import ./run_helpers { escape, open_book, press, screen, start, steps }
 
 test "an Alt key in a name leaves the prompt open" with scenarios {
   alt_key = each("\x1bf", "\x1b\x7f")

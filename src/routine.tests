@@ -1,24 +1,18 @@
-import ./helpers { hoop, platform, random_rig, rig_of, trampoline }
-
-// Runs the act from its opening until it repeats, or for `limit` ticks.
-fn watch(take rig: Rig, limit: Int = 20_000) -> Routine {
-  var routine = Routine.new(rig, Scene.opening())
-  while routine.lap is none and routine.tally.ticks < limit { _ = routine.tick() }
-  routine
-}
+import ./helpers { hoop, platform, random_rig, rig_of, run_to_verdict, trampoline }
 
 test "the opening act repeats, but its falls keep it from being endless" {
-  expect watch(Rig.new()).lap is some(lap) and lap.verdict() == :has_falls
+  expect run_to_verdict(Rig.new()).lap is some(lap) and lap.verdict() == :has_falls
 }
 
 test "a platform under each throw makes an endless act that never touches the floor" {
-  lap = watch(rig_of([platform(23, 3), platform(57, 3)])).lap else panic("it didn't repeat")
+  lap = run_to_verdict(rig_of([platform(23, 3), platform(57, 3)])).lap
+    else panic("it didn't repeat")
   expect lap.verdict() == :endless and lap.ticks_on_floor == 0
 }
 
 test "an act in which nobody can jump repeats, but is only stalled" {
   rig = rig_of([trampoline(38, 7)])
-  var routine = Routine.new(rig, watch(rig).scene)
+  var routine = Routine.new(rig, run_to_verdict(rig).scene)
   for _ in 0..47 { _ = routine.tick() }
   expect routine.lap is none  // The hoops' shaft hasn't come around yet.
   _ = routine.tick()
@@ -26,7 +20,7 @@ test "an act in which nobody can jump repeats, but is only stalled" {
 }
 
 test "a lap is the shortest way back to the same scene, and its tally is what happens" (seed: u64) {
-  routine = watch(random_rig(seed), limit: 2500)
+  routine = run_to_verdict(random_rig(seed), limit: 2500)
   lap = routine.lap else return
   var scene = routine.scene, falls = 0, hoops = 0, has_flown = false
   for tick in 1..=lap.ticks {

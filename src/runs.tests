@@ -1,66 +1,8 @@
 // These tests run the real main several times on one simulated machine, which keeps its book.
-import tasks
-import extra/tui
-import server/scenarios {
-  HostProcess, becomes_true, main_host, read_file_bytes, start_command, write_file,
-}
-import ./book_file
+import server/scenarios { main_host, read_file_bytes, start_command, write_file }
+import ./helpers { file_with }
 import ./main
-
-pub fn screen(run: HostProcess) -> Text {
-  var pane = tui.Pane.new(80, 24, 0)
-  _ = pane.push(run.terminal_output().bytes)
-  pane.frame(0).text()
-}
-
-// Types the keys, and waits for the screen to show the text.
-pub fn press(run: HostProcess, keys: Str, expected: Str) {
-  run.type_text(keys)
-  _ = tasks.sleep(20ms)  // That's usually enough, and saves drawing the frames of a longer wait.
-  expect becomes_true(1s, () => screen(run).contains(expected))
-}
-
-// Presses Esc by itself.
-pub fn escape(run: HostProcess) {
-  run.type_text("\x1b")
-  _ = tasks.sleep(100ms)
-}
-
-// A new run, paused on the opening scene.
-pub fn start(arguments: Str = "") -> HostProcess {
-  run = start_command(arguments, has_terminal: true)
-  press(run, " ", "PAUSED")
-  expect screen(run).contains("0 falls in 0.0s")
-  run
-}
-
-pub fn quit(run: HostProcess) {
-  run.type_text("q")
-  expect run.wait_for_exit(1s) == 0
-}
-
-pub fn steps(count: Size) -> Text { ".".repeat(count) }
-
-// Opens the book, and returns the lines that it lists, with single spaces.
-pub fn open_book(run: HostProcess) -> List<Text> {
-  press(run, "b", "The book of acts")
-  screen(run).lines().filter_map(line => {
-    inside = line.split_text("│").get(1)
-    if inside is some(text) and text.contains(" prop") {
-      text.words().filter(word => word is not "›" | "┃").join(" ")  // That's the scrollbar.
-    } else {
-      none
-    }
-  })
-}
-
-// What a new run's book lists.
-pub fn listed(arguments: Str = "") -> List<Text> {
-  run = start(arguments)
-  lines = open_book(run)
-  quit(run)
-  lines
-}
+import ./run_helpers { escape, listed, names_in_file, press, quit, screen, start, steps }
 
 test "an act that's kept in mid-flight goes on in another run" with scenarios {
   scenarios.run(main.main, autostart: false, () => {
@@ -215,17 +157,11 @@ test "a book that's still unwritten at the end is reported on standard error" wi
   })
 }
 
-// The file has to hold a whole book. Reading it here is quicker than another run.
-pub fn names_in_file() -> Text {
-  book = book_file.book_in(read_file_bytes("tumble.book") else panic("there's no file"))
-  book.entries().map(entry => copy entry.name).join(", ")
-}
-
 test "whatever fails during a write, the file holds the old book or the new one" with scenarios {
   set_time_limit(120s)
   (keys, new_names) = each(("stwo\rq", "two, one"), ("pq", "Last time, one"))
   scenarios.run(main.main, autostart: false, () => {
-    write_file("tumble.book", book_file.file_with(["one"]))
+    write_file("tumble.book", file_with(["one"]))
     run = start()
     simulate(() => {
       run.type_text(keys)
@@ -238,7 +174,7 @@ test "whatever fails during a write, the file holds the old book or the new one"
 
 test "the prompt opens even if reading the file panics" with scenarios {
   scenarios.run(main.main, autostart: false, () => {
-    write_file("tumble.book", book_file.file_with(["one"]))
+    write_file("tumble.book", file_with(["one"]))
     run = start()
     simulate(replay: "task_panic(Fs.read, 1)", () => press(run, "stwo\rU", "Nothing to redo."))
     expect names_in_file() == "two, one"

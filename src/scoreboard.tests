@@ -1,18 +1,13 @@
-import ./act { Scene }
 import ./flight
-import ./helpers { hoop, platform, random_rig, rig_of, rig_of_those_that_fit, trampoline }
+import ./helpers {
+  hoop, platform, random_rig, rig_of, rig_of_those_that_fit, run_to_verdict, trampoline,
+}
 import ./leap
 import ./motion { Body }
 import ./rigging { Prop }
 import ./seesaw { End }
 
-fn watch(props: [Prop], limit: Int = 20_000) -> Routine {
-  var routine = Routine.new(rig_of(props), Scene.opening())
-  while routine.lap is none and routine.tally.ticks < limit { _ = routine.tick() }
-  routine
-}
-
-fn verdict_on(props: [Prop]) -> Text { verdict_text(watch(props)) }
+fn verdict_on(props: [Prop]) -> Text { verdict_text(run_to_verdict(rig_of(props))) }
 
 test "each kind of loop has its own verdict" {
   expect verdict_on([]) == "It repeats every 155.5s, but with 48 falls. Catch every throw!"
@@ -52,7 +47,7 @@ test "only an endless routine gets the gold banner" {
 }
 
 test "a stall isn't blamed on safety when there's a safe leap onto the rider's own end" {
-  routine = watch([trampoline(38, 7)])
+  routine = run_to_verdict(rig_of([trampoline(38, 7)]))
   expect routine.lap?.verdict() == :stalled
   expect ends_in_reach(routine, :otto).has(routine.scene.low_end())
   expect not verdict_text(routine).contains("nobody has a safe leap")
@@ -61,7 +56,7 @@ test "a stall isn't blamed on safety when there's a safe leap onto the rider's o
 test "in any stall, the line names the way that's really blocked" (seed: u64) {
   // Few rigs stall without this trampoline.
   rig = rig_of_those_that_fit([trampoline(38, 7)] + random_rig(seed).props)
-  routine = watch(rig.props, limit: 1000)
+  routine = run_to_verdict(rig, limit: 1000)
   if routine.lap?.verdict() != :stalled { return }
 
   waiting = Tumbler.all.filter(tumbler => routine.scene.activity(tumbler) is :waiting(_))

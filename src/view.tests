@@ -1,4 +1,4 @@
-import ./helpers { as_filed, hoop, platform, trampoline }
+import ./helpers { as_filed, book_rows, hoop, names_in, platform, trampoline }
 import ./hoops
 
 // Runs the view with no terminal.
@@ -223,7 +223,7 @@ test "u and U say when they have nothing to do" {
   expect player.state.routine.rig.props == [trampoline(57, 3)]
 }
 
-fn Player.names(self) -> List<Text> { @state.book.entries().map(entry => copy entry.name) }
+fn Player.names(self) -> List<Text> { names_in(@state.book) }
 
 test "an act is kept under a name, whose letters aren't commands" {
   var player = Player.paused()
@@ -299,9 +299,7 @@ test "after any key, the act moves just when it isn't paused and no dialog cover
 
 // The words on the screen's line for the book's selected entry.
 fn Player.selected_entry(self) -> Text {
-  line = @screen.lines().first_where(row => row.contains("›")) else panic("nothing is selected")
-  words = line.cut_text("›").1 else panic("it has the mark")
-  words.cut_text("│").0.words().filter(word => word != "┃").join(" ")  // That's the scrollbar.
+  book_rows(@screen).first_where(row => row.is_selected)?.words else panic("nothing is selected")
 }
 
 test "the book shows each act's name, its props, and its rating if it was endless when kept" {

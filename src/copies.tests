@@ -2,14 +2,16 @@
 import sim
 import tasks
 import server/scenarios { HostProcess, becomes_true, main_host, read_file_bytes, write_file }
-import ./helpers { file_with }
+import ./helpers { file_with, first_act, lesser_act, two_platforms }
 import ./main
-import ./run_helpers { escape, listed, names_in_file, open_book, press, quit, screen, start, steps }
+import ./run_helpers {
+  escape, listed, names_in_file, open_book, press, press_and_wait, quit, screen, start, steps,
+}
 
 test "quitting a forgotten copy leaves what another copy kept" with scenarios {
   scenarios.run(main.main, autostart: false, () => {
     (first, second) = (start(), start())
-    press(first, "pHHHHpKklo{steps(768)}", "★ ENDLESS")
+    press(first, "{first_act}{steps(768)}", "★ ENDLESS")
     first.type_text("sone\r")
     quit(first)
     second.type_text("p")
@@ -25,7 +27,7 @@ test "replacing another copy's act needs a y, and what it deleted stays deleted"
     (first, second) = (start(), start())
     press(first, "bxy", "The book is empty.")
     escape(first)
-    press(first, "psone\rU", "Nothing to redo.")
+    press_and_wait(first, "psone\r")
     press(second, "sone\r", `Replace "one"?`)
     second.type_text("n\x15two\r")
     expect open_book(second) == ["two 0 props", "one 1 prop"]
@@ -36,8 +38,8 @@ test "replacing another copy's act needs a y, and what it deleted stays deleted"
 test "a lesser act in another copy doesn't replace Best" with scenarios {
   scenarios.run(main.main, autostart: false, () => {
     (first, second) = (start(), start())
-    press(first, "pHHHHpKklo{steps(768)}", "406 applause/s")
-    press(second, "pHHHHpKko{steps(576)}", "311 applause/s")
+    press(first, "{first_act}{steps(768)}", "406 applause/s")
+    press(second, "{lesser_act}{steps(576)}", "311 applause/s")
     expect screen(second).contains("Best 406/s") and screen(start()).contains("Best 406/s")
   })
 }
@@ -45,7 +47,7 @@ test "a lesser act in another copy doesn't replace Best" with scenarios {
 test "a file that's damaged during a run is left as it is, until it has gone" with scenarios {
   scenarios.run(main.main, autostart: false, () => {
     run = start()
-    press(run, "sone\rU", "Nothing to redo.")
+    press_and_wait(run, "sone\r")
     good = read_file_bytes("tumble.book") else panic("it wasn't written")
     half = copy good[..good.size / 2]
     write_file("tumble.book", half)
@@ -62,7 +64,7 @@ test "a write that would make 31 named acts fails, until one is deleted" with sc
     write_file("tumble.book", file_with(List.filled_by(29, number => "{number}")))
     (first, second) = (start(), start())
     press(second, "stwo", "Name: two")
-    press(first, "sone\rU", "Nothing to redo.")
+    press_and_wait(first, "sone\r")
     full = read_file_bytes("tumble.book")
     press(second, "\r", "The book couldn't be written: it would have over 30 named acts.")
     expect read_file_bytes("tumble.book") == full
@@ -118,7 +120,7 @@ test "if the file has gone, a copy shows its whole book, and then writes it" wit
     _ = main_host().edit_disk(disk => disk.files.swap_remove("tumble.book"))
     expect open_book(run) == ["old 0 props"] and read_file_bytes("tumble.book") is none
     escape(run)
-    press(run, "sone\rU", "Nothing to redo.")
+    press_and_wait(run, "sone\r")
     expect names_in_file() == "one, old"
   })
 }
@@ -127,8 +129,8 @@ test "if two copies race for one name, the later write wins" with scenarios {
   scenarios.run(main.main, autostart: false, () => {
     (first, second) = (start(), start())
     press(second, "psone", "Name: one")
-    press(first, "sone\rU", "Nothing to redo.")
-    press(second, "\rU", "Nothing to redo.")
+    press_and_wait(first, "sone\r")
+    press_and_wait(second, "\r")
     expect listed() == ["one 1 prop"]
   })
 }
@@ -154,7 +156,7 @@ test "a copy that writes in the middle of another's write waits its turn" with s
     (_, started) = sim.pause_at_file_operation(
       operation,
       1s,
-      () => press(first, "\rU", "Nothing to redo."),
+      () => press_and_wait(first, "\r"),
       _ => {
         run = start()
         run.type_text("stwo\r")
@@ -173,10 +175,10 @@ test "a copy that writes in the middle of another's write waits its turn" with s
 // The rest of this file compares three copies with a model, which replays changes one at a time.
 
 // Each copy has its own number of props, so a listing shows whose act it has.
-table Who | keys: Str    | props: Int | rating: Int? {
-  first   | "p"          | 1          | none
-  second  | "pHHHHhhp"   | 2          | 147
-  third   | "pHHHHpKklo" | 3          | 406
+table Who | keys: Str     | props: Int | rating: Int? {
+  first   | "p"           | 1          | none
+  second  | two_platforms | 2          | 147
+  third   | first_act     | 3          | 406
 }
 
 type Name = one | two

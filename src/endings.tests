@@ -3,7 +3,7 @@ import sim
 import tasks
 import unix { SignalKind }
 import server/scenarios { HostProcess, main_host, read_file_bytes, write_file }
-import ./helpers { file_with }
+import ./helpers { file_with, first_act, two_platforms }
 import ./main
 import ./run_helpers { listed, names_in_file, press, screen, start, steps }
 
@@ -25,7 +25,7 @@ test "the act outlasts a closed terminal or SIGTERM, but half a name doesn't" wi
   (keys, ending) = each(("", Ending.closed_input), ("sab", Ending.signal(:term)))
   scenarios.run(main.main, autostart: false, () => {
     first = start()
-    press(first, "pHHHHpKklo{steps(100)}{keys}", "Applause 452 ")
+    press(first, "{first_act}{steps(100)}{keys}", "Applause 452 ")
     expect end(first, ending) is not none and listed() == ["Last time 3 props"]
     expect end(start(), :signal(:term)) == 143
 
@@ -90,7 +90,7 @@ test "every ending retries every kind of unwritten change" with scenarios {
     ("sone\r", "one, old"),
     ("psone\r", "Last time, one, old"),
     ("bxy", ""),
-    ("pHHHHhhp{steps(528)}uu", "Best, old"),
+    ("{two_platforms}{steps(528)}uu", "Best, old"),
   )
 
   is_mended = each(true, false)

@@ -7,6 +7,16 @@ import ./rigging { Phase, Prop, Rig, Tilt }
 import ./ring { Cell, Column, Row }
 import ./routine { Routine }
 
+// The keys for README.md's first act, which is a platform under each throw and a hoop. Typed on the
+// opening scene, it's judged endless on tick 768, at 406 applause a second.
+pub const first_act = "pHHHHpKklo"
+
+// With the hoop one column to the left, it's judged on tick 576, at 311.
+pub const lesser_act = "pHHHHpKko"
+
+// With just two platforms, it's judged on tick 528, at 147.
+pub const two_platforms = "pHHHHhhp"
+
 pub fn platform(column: Column, row: Row) -> Prop {
   Prop { kind: :platform, cell: Cell { column, row } }
 }

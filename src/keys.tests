@@ -2,6 +2,7 @@
 import random
 import tasks
 import server/scenarios
+import ./helpers { first_act }
 import ./main
 import ./run_helpers { escape, open_book, press, screen, start, steps }
 
@@ -9,7 +10,7 @@ test "an Alt key in a name leaves the prompt open" with scenarios {
   alt_key = each("\x1bf", "\x1b\x7f")
   scenarios.run(main.main, autostart: false, () => {
     run = start()
-    press(run, "pHHHHpKklo{steps(100)}smy act{alt_key} unique", "Name: my act unique")
+    press(run, "{first_act}{steps(100)}smy act{alt_key} unique", "Name: my act unique")
     run.type_text("\r")
     _ = tasks.sleep(1s)
     expect screen(run).contains("PAUSED") and screen(run).contains("Applause 452 ")
@@ -44,7 +45,7 @@ fn alt_keys() -> List<Text> {
 
 test "no Alt key does anything, on any screen" with scenarios {
   (keys, shown) = each(
-    ("U", "Nothing to redo."),
+    ("U", "Nothing to redo."),  // the ring, with a refusal that any command would replace
     ("?", "aim or retime"),
     ("sa name", "Name: a name"),
     ("sone\r", "Replace"),

@@ -17,6 +17,11 @@ pub fn press(run: HostProcess, keys: Str, expected: Str) {
   expect becomes_true(1s, () => screen(run).contains(expected))
 }
 
+// Types the keys, and waits until the program has dealt with them, including any write. They may
+// leave no mark on the screen, so they're followed by a U, which only puts up a refusal. The keys
+// have to close any dialog, and leave nothing to redo.
+pub fn press_and_wait(run: HostProcess, keys: Str) { press(run, "{keys}U", "Nothing to redo.") }
+
 // Presses Esc by itself.
 pub fn escape(run: HostProcess) {
   run.type_text("\x1b")

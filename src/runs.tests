@@ -1,13 +1,15 @@
 // These tests run the real main several times on one simulated machine, which keeps its book.
 import server/scenarios { main_host, read_file_bytes, start_command, write_file }
-import ./helpers { file_with }
+import ./helpers { file_with, first_act, lesser_act, two_platforms }
 import ./main
-import ./run_helpers { escape, listed, names_in_file, press, quit, screen, start, steps }
+import ./run_helpers {
+  escape, listed, names_in_file, press, press_and_wait, quit, screen, start, steps,
+}
 
 test "an act that's kept in mid-flight goes on in another run" with scenarios {
   scenarios.run(main.main, autostart: false, () => {
     first = start()
-    press(first, "pHHHHpKklo{steps(100)}", "Applause 452 ")
+    press(first, "{first_act}{steps(100)}", "Applause 452 ")
     first.type_text("squick fix\r")
     quit(first)
     expect listed() == ["Last time 3 props", "quick fix 3 props"]
@@ -26,7 +28,7 @@ test "s and a quit keep the act as it's shown after stepping back" with scenario
   to_entry = each("", "\x1b[B")
   scenarios.run(main.main, autostart: false, () => {
     first = start()
-    press(first, "pHHHHpKklo{steps(130)}", "Applause 1,277 ")
+    press(first, "{first_act}{steps(130)}", "Applause 1,277 ")
     press(first, ",".repeat(30), "Applause 452 ")
     first.type_text("sup, up\r")
     quit(first)
@@ -41,12 +43,12 @@ test "s and a quit keep the act as it's shown after stepping back" with scenario
 test "Best outlasts a kill and a lesser act, and earns its verdict again" with scenarios {
   scenarios.run(main.main, autostart: false, () => {
     first = start()
-    press(first, "pHHHHpKklo{steps(768)}", "★ ENDLESS")
+    press(first, "{first_act}{steps(768)}", "★ ENDLESS")
     first.signal(:kill)
 
     second = start()
     expect screen(second).contains("Best 406/s")
-    press(second, "pHHHHpKko{steps(576)}", "311 applause/s")
+    press(second, "{lesser_act}{steps(576)}", "311 applause/s")
     expect screen(second).contains("Best 406/s")
     press(second, "b\r", "No repeat yet: 0 falls in 0.0s")
     press(second, steps(287), "0 falls in 11.4s")
@@ -93,7 +95,7 @@ test "the file is written when the book changes, and only then" with scenarios {
   scenarios.run(main.main, autostart: false, () => {
     expect listed().is_empty() and read_file_bytes("tumble.book") is none
     first = start()
-    first.type_text("pHHHHhhp{steps(528)}sone\rstwo\rb\x1b[Bxy")
+    first.type_text("{two_platforms}{steps(528)}sone\rstwo\rb\x1b[Bxy")
     escape(first)
     first.type_text(".u")
     quit(first)
@@ -176,7 +178,7 @@ test "the prompt opens even if reading the file panics" with scenarios {
   scenarios.run(main.main, autostart: false, () => {
     write_file("tumble.book", file_with(["one"]))
     run = start()
-    simulate(replay: "task_panic(Fs.read, 1)", () => press(run, "stwo\rU", "Nothing to redo."))
+    simulate(replay: "task_panic(Fs.read, 1)", () => press_and_wait(run, "stwo\r"))
     expect names_in_file() == "two, one"
   })
 }

@@ -46,11 +46,11 @@ test "only an endless routine gets the gold banner" {
   expect is_gold == (verdict == :endless)
 }
 
-test "a stall isn't blamed on safety when there's a safe leap onto the rider's own end" {
+test "a stall names the high end when there's a safe leap onto the rider's own end" {
   routine = run_to_verdict(rig_of([trampoline(38, 7)]))
   expect routine.lap?.verdict() == :stalled
   expect ends_in_reach(routine, :otto).has(routine.scene.low_end())
-  expect not verdict_text(routine).contains("nobody has a safe leap")
+  expect verdict_text(routine).contains("Clear a way from the ladder to the seesaw's high end.")
 }
 
 test "in any stall, the line names the way that's really blocked" (seed: u64) {

@@ -1,4 +1,6 @@
-import ./helpers { as_filed, book_rows, hoop, names_in, platform, trampoline }
+import ./helpers {
+  as_filed, book_rows, first_act, hoop, lesser_act, names_in, platform, trampoline, two_platforms,
+}
 import ./hoops
 
 // Runs the view with no terminal.
@@ -69,7 +71,7 @@ test "the scoreboard counts applause and falls, and the crowd reacts" {
 
 test "the applause on the screen is what the bodies and the hoop earned, across edits" {
   var player = Player.new(), earned = 0, hoops_cleared = 0
-  player.press(" pHHHHpKklo")
+  player.press(" {first_act}")
   for tick in 0..600 {
     if tick == 400 { player.press("r") }
     before = player.state.routine.scene
@@ -94,7 +96,7 @@ test "the applause on the screen is what the bodies and the hoop earned, across 
 
 test "an endless routine is announced until the next edit, and its rating is kept" {
   var player = Player.new()
-  player.press("pHHHHhhp")
+  player.press(two_platforms)
   player.watch(527)
   expect not player.screen.contains("ENDLESS")
   player.watch(1)
@@ -136,7 +138,7 @@ test "help opens and closes, and no prop is placed behind it" {
 test "the act in README.md is endless, however slowly it's typed" {
   frames_per_key = each(0, 5, 19)
   var player = Player.new()
-  for key in "pHHHHpKklof".chars {
+  for key in "{first_act}f".chars {
     player.watch(frames_per_key)
     player.press("{key}")
   }
@@ -179,7 +181,7 @@ fn Player.expect_endless(edit self, ticks: Int, rating: Int) {
 
 test "taking a move back restores the loop, where moving back by hand finds another" {
   var player = Player.paused()
-  player.press("pHHHHpKko")
+  player.press(lesser_act)
   player.expect_endless(576, rating: 311)
   expect player.screen.contains("11.5s a lap, 9 hoops")
   player.press("mllm")
@@ -192,7 +194,7 @@ test "taking a move back restores the loop, where moving back by hand finds anot
 
 test "taking back a removal undoes its falls, and keeps the applause, the cursor and the pace" {
   var player = Player.paused()
-  player.press("pHHHHpKklo")
+  player.press(first_act)
   player.expect_endless(768, rating: 406)
   expect player.screen.contains("Applause 11,583 ")
   player.press("Jjx")
@@ -227,7 +229,7 @@ fn Player.names(self) -> List<Text> { names_in(@state.book) }
 
 test "an act is kept under a name, whose letters aren't commands" {
   var player = Player.paused()
-  player.press("pHHHHpKklo")
+  player.press(first_act)
   player.step(100)
   act = player.state.routine.act()
   player.press("s  quick fix. Us?b \r")
@@ -326,7 +328,7 @@ test "the book shows each act's name, its props, and its rating if it was endles
 
 test "Enter brings an act back, which ends a carry and can be taken back" {
   var player = Player.paused()
-  player.press("pHHHHpKklo")
+  player.press(first_act)
   player.step(100)
   kept = player.state.routine.act()
   player.press("sone\rml")
@@ -354,7 +356,7 @@ test "x and then y deletes a named act, and nothing else does" {
 
 test "Best can't be deleted" {
   var player = Player.paused()
-  player.press("pHHHHhhp")
+  player.press(two_platforms)
   player.step(528)
   player.press("bxy")
   expect player.names() == ["Best"]
@@ -362,7 +364,7 @@ test "Best can't be deleted" {
 
 test "a full book refuses a new name but replaces an old one, and its last entry can be read" {
   var player = Player.paused()
-  player.press("pHHHHhhp")
+  player.press(two_platforms)
   player.step(528)
   for number in 1..=31 { player.press("sa very long name {number.zero_pad(3)}\r") }
   expect player.screen.contains("The book is full.") and player.state.book.named.size == 30
@@ -419,7 +421,7 @@ test "a platform that's added after stepping back catches whoever had missed" {
 
 test "stepping back reaches 250 ticks behind the furthest tick played" {
   var player = Player.paused()
-  player.press("pHHHHpKklo")
+  player.press(first_act)
   player.step(400)
   expect player.screen.contains("Applause 5,217 ")
   player.press(each("", ",,,..."))
@@ -490,7 +492,7 @@ test "the help gives the comma, and fits the screen" {
 
 test "stepping back past a verdict withdraws it until its tick, and leaves Best alone" {
   var player = Player.paused()
-  player.press("pHHHHpKklo")
+  player.press(first_act)
   player.expect_endless(768, rating: 406)
   player.state.note_write(as_filed(player.state.book))
   book = copy player.state.book
@@ -549,7 +551,7 @@ type Moves = List<Move> where it.size <= 8
 // Plays the act in README.md, and then a tick for each none, without ever stepping back.
 fn played_straight(script: [Command?]) -> App {
   var player = Player.paused()
-  player.press("pHHHHpKklo")
+  player.press(first_act)
   for entry in script {
     if entry is some(command) { player.state.obey(command) } else { player.state.single_step() }
   }

@@ -7,6 +7,9 @@ import settings
 import tasks
 import extra/tui
 
+// The keys for README.md's first act.
+const first_act = "pHHHHpKklo"
+
 // Plays the program's output on `screen`, which is a terminal emulator, until that shows `text`.
 fn wait_for(terminal: net.Conn, edit screen: tui.Pane, text: Str) {
   // The act never stops drawing, so a limit on each read isn't enough.
@@ -31,7 +34,6 @@ fn start(
     input_permit: exec.any_input(),
   }
 
-  // To pass arguments, write "{program} ARG" in place of `program`.
   :started(child) = exec.start(program, options) else panic("it didn't start")
   terminal = Exec.stream(child, :input) else panic("it has no terminal")
   var screen = tui.Pane.new(80, 24, 0)
@@ -55,14 +57,14 @@ fn run(play: fn(net.Conn, edit tui.Pane) fails error.Error | io.Error | exec.Run
 }
 
 fn fill_the_book(terminal: net.Conn, edit screen: tui.Pane) {
-  // The act from README.md.
-  terminal.add("pHHHHpKklof".bytes)
+  terminal.add("{first_act}f".bytes)
   wait_for(terminal, edit screen, "ENDLESS")
 
   // The heaviest act: a hoop everywhere that one fits, still in fast forward.
   terminal.add("JJ".bytes)
   for _ in 0..17 {
-    // Nothing is drawn while keys are waiting, so let it catch up after each row.
+    // Nothing is drawn while keys are waiting, so let it catch up after each row. The U only puts
+    // up a refusal to wait for.
     terminal.add("{"H".repeat(10)}{"ol".repeat(80)}U".bytes)
     wait_for(terminal, edit screen, "Nothing to redo.")
     terminal.add("k?".bytes)

@@ -85,7 +85,7 @@ fn show_help(edit state: App) {
   })
 }
 
-fn draw_page(state: App) -> Frame {
+pub fn draw_page(state: App) -> Frame {
   // Every event draws the page, so a state that couldn't be drawn would freeze the act.
   claim never panics
 

@@ -1,13 +1,25 @@
-// These tests end the real main in each way that it can end, and look at what's kept.
+// These tests end the real main in each way that it can end, and look at what's left.
 import sim
+import sockets { FakeSignals }
+import system { FakeDisk, FakeEnv, FakeLog, FakeStdin, FakeStdout }
 import tasks
-import unix { SignalKind }
+import unix { FakeTerminal, SignalKind }
 import server/scenarios { HostProcess, main_host, read_file_bytes, write_file }
 import ./helpers { file_with, first_act, two_platforms }
 import ./main
-import ./run_helpers { listed, names_in_file, press, screen, start, steps }
+import ./run_helpers { listed, names_in_file, press, quit, screen, start, steps }
 
 type Ending = key(Text) | closed_input | signal(SignalKind)
+
+// Every ending but q, with its exit code.
+const interruptions: List<(Ending, Int)> = [
+  (:key("\x03"), 130),
+  (:closed_input, 130),
+  (:signal(:hup), 129),
+  (:signal(:int), 130),
+  (:signal(:quit), 131),
+  (:signal(:term), 143),
+]
 
 // Returns the exit code, as a shell reports it.
 fn end(run: HostProcess, ending: Ending) -> Int? {
@@ -19,6 +31,68 @@ fn end(run: HostProcess, ending: Ending) -> Int? {
   }
 
   run.wait_for_exit(1s)
+}
+
+// The terminal
+
+// This uses plain fakes, since a scenario doesn't show the terminal's mode.
+test "every ending puts the terminal back"
+    with Env = FakeEnv.new(),
+      Fs, Disk, FileInfo, FileControl = FakeDisk.new(),
+      Log = FakeLog.new(),
+      Signals = FakeSignals.new(),
+      Stdin = FakeStdin { input: [], stays_open: true },
+      Stdout, Console = FakeStdout.new(),
+      Terminal = FakeTerminal.new() {
+  run_as_written()  // If the ending were lost, the program would rightly keep running.
+  (ending, exit_code) = each([(Ending.key("q"), 0)] + interruptions)
+  keys = each("", "p")
+  Stdin.input = copy keys.bytes
+  match ending {
+    :key(key) => Stdin.after(1s, key)
+    :closed_input => Stdin.stays_open = false
+    :signal(signal) => Signals.after(1s, signal)
+  }
+
+  returned = main.main()
+  expect if ending is :signal(sent) { Signals.exit_signal == sent } else { returned == exit_code }
+  expect Terminal.mode is :normal and Stdout.out.contains("╟─╢")
+  expect Fs.files.has("tumble.book") == (keys == "p")
+}
+
+// Last time
+
+test "a quit replaces Last time just when there are props in the ring" with scenarios {
+  (keys, exit_code, props) = each(
+    ("q", 0, "2 props"),
+    ("?q", 0, "2 props"),
+    ("bq", 0, "2 props"),
+    ("\x03", 130, "2 props"),
+    ("uuq", 0, "1 prop"),
+    ("uu\x03", 130, "1 prop"),
+  )
+
+  scenarios.run(main.main, autostart: false, () => {
+    first = start()
+    first.type_text("p")
+    quit(first)
+    second = start()
+    second.type_text("tKo{keys}")
+    expect second.wait_for_exit(1s) == exit_code and listed() == ["Last time {props}"]
+  })
+}
+
+test "every ending on every screen leaves the same file as q" with scenarios {
+  (ending, exit_code) = each(interruptions)
+  keys = each("", "?", "shalf", "sone\r", "b", "bx")
+  scenarios.run(main.main, autostart: false, () => {
+    (quitting, interrupted) = (start("--book quit"), start("--book interrupted"))
+    quitting.type_text("sone\rpKo...")
+    interrupted.type_text("sone\rpKo...{keys}")
+    expect end(quitting, :key("q")) == 0 and end(interrupted, ending) == exit_code
+    expect read_file_bytes("interrupted") == read_file_bytes("quit")
+    expect listed("--book interrupted") == ["Last time 2 props", "one 0 props"]
+  })
 }
 
 test "the act outlasts a closed terminal or SIGTERM, but half a name doesn't" with scenarios {
@@ -36,29 +110,6 @@ test "the act outlasts a closed terminal or SIGTERM, but half a name doesn't" wi
   })
 }
 
-// Every ending but q, with its exit code.
-const interruptions: List<(Ending, Int)> = [
-  (:key("\x03"), 130),
-  (:closed_input, 130),
-  (:signal(:hup), 129),
-  (:signal(:int), 130),
-  (:signal(:quit), 131),
-  (:signal(:term), 143),
-]
-
-test "every ending on every screen leaves the same file as q" with scenarios {
-  (ending, exit_code) = each(interruptions)
-  keys = each("", "?", "shalf", "sone\r", "b", "bx")
-  scenarios.run(main.main, autostart: false, () => {
-    (quitting, interrupted) = (start("--book quit"), start("--book interrupted"))
-    quitting.type_text("sone\rpKo...")
-    interrupted.type_text("sone\rpKo...{keys}")
-    expect end(quitting, :key("q")) == 0 and end(interrupted, ending) == exit_code
-    expect read_file_bytes("interrupted") == read_file_bytes("quit")
-    expect listed("--book interrupted") == ["Last time 2 props", "one 0 props"]
-  })
-}
-
 test "a signal in the middle of a write loses nothing" with scenarios {
   (keys, names) = each(("\r", "Last time, one"), ("\x03", "Last time"))
   operation = each(1..=40)
@@ -70,6 +121,18 @@ test "a signal in the middle of a write loses nothing" with scenarios {
 
     if operation == 40 { expect sent is none }  // So no operation was left out.
     if sent is not none { expect exit_code == 143 and names_in_file() == names }
+  })
+}
+
+// The last try at a write
+
+test "a book that's still unwritten at the end is reported on standard error" with scenarios {
+  scenarios.run(main.main, autostart: false, () => {
+    run = start("--book nowhere/my.book")
+    run.type_text(each("p", "sone\r"))
+    run.type_text("q")
+    expect run.wait_for_exit(1s) == 1
+    expect run.stderr().contains("couldn't be written to nowhere/my.book")
   })
 }
 

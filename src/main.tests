@@ -1,45 +1,32 @@
-// These tests run the real main on a fake terminal. Time is simulated, so waiting takes no time.
-import sockets { FakeSignals }
-import system { FakeDisk, FakeEnv, FakeLog, FakeStdin, FakeStdout }
-import unix { FakeTerminal }
+// What the real main does when it can't start. endings.tests has the ways that a run ends.
+import server/scenarios { main_host, read_file_bytes, start_command, write_file }
+import ./run_helpers { quit, start }
 
-with Env = FakeEnv.new(),
-  Fs, Disk, FileInfo, FileControl = FakeDisk.new(),
-  Log = FakeLog.new(),
-  Signals = FakeSignals.new(),
-  Stdin = FakeStdin { input: [], stays_open: true },
-  Stdout, Console = FakeStdout.new(),
-  Terminal = FakeTerminal.new()
-
-test "q quits, and the terminal is put back" {
-  // If the q were lost, the program would rightly keep running.
-  run_as_written()
-  Stdin.after(2s, "q")
-  expect main() == 0 and Terminal.mode is :normal
-  expect Stdout.out.contains("╟─╢")
+test "it says so if there's no terminal" with scenarios {
+  scenarios.run(main, autostart: false, () => {
+    run = start_command("", has_terminal: false)
+    expect run.wait_for_exit(1s) == 1 and run.stderr().contains("can't use the terminal")
+  })
 }
 
-test "Ctrl-C isn't a success" {
-  run_as_written()
-  Stdin.after(1s, "\x03")
-  expect main() == 130
-}
+test "a book that's damaged or unreadable is named, and left as it is" with scenarios {
+  scenarios.run(main, autostart: false, () => {
+    first = start("--book my.book")
+    first.type_text("p")
+    quit(first)
+    good = read_file_bytes("my.book") else panic("it wasn't written")
+    (contents, is_denied) = each(
+      (copy good[..good.size / 2], false),
+      (List<u8>(), false),
+      (List.filled(5 << 20, u8(0)), false),
+      (copy good, true),
+    )
 
-test "the end of the input keeps Last time" {
-  run_as_written()
-  Stdin.input = copy "p".bytes
-  Stdin.stays_open = false
-  expect main() == 130 and Fs.files.has("tumble.book")
-}
-
-test "the terminal is put back after SIGTERM" {
-  run_as_written()  // If the signal were lost, the program would rightly keep running.
-  Signals.after(1s, :term)
-  _ = main()
-  expect Terminal.mode is :normal and Signals.exit_signal == :term
-}
-
-test "it says so if there's no terminal" {
-  Terminal.attached = false
-  expect main() == 1 and Log.lines.any(line => line.contains("can't use the terminal"))
+    write_file("my.book", contents)
+    main_host().edit_disk(disk => if is_denied { disk.denied = ["my.book"] })
+    second = start_command("--book my.book", has_terminal: true)
+    expect second.wait_for_exit(1s) == 1 and second.stderr().contains("my.book")
+    main_host().edit_disk(disk => disk.denied = [])
+    expect read_file_bytes("my.book") == contents
+  })
 }

@@ -58,39 +58,6 @@ test "Best outlasts a kill and a lesser act, and earns its verdict again" with s
   })
 }
 
-test "Last time is kept by q or Ctrl-C with props in the ring, from any screen" with scenarios {
-  (keys, exit_code, props) = each(
-    ("q", 0, "2 props"),
-    ("?q", 0, "2 props"),
-    ("bq", 0, "2 props"),
-    ("\x03", 130, "2 props"),
-    ("sq\x03", 130, "2 props"),
-    ("b\x03", 130, "2 props"),
-    ("uuq", 0, "1 prop"),
-    ("uu\x03", 130, "1 prop"),
-  )
-
-  scenarios.run(main.main, autostart: false, () => {
-    first = start()
-    first.type_text("p")
-    quit(first)
-    second = start()
-    second.type_text("tKo{keys}")
-    expect second.wait_for_exit(1s) == exit_code and listed() == ["Last time {props}"]
-  })
-}
-
-test "Ctrl-C at a question isn't a yes" with scenarios {
-  scenarios.run(main.main, autostart: false, () => {
-    first = start()
-    first.type_text("sone\r")
-    quit(first)
-    second = start()
-    second.type_text("bx\x03")
-    expect second.wait_for_exit(1s) == 130 and listed() == ["one 0 props"]
-  })
-}
-
 test "the file is written when the book changes, and only then" with scenarios {
   scenarios.run(main.main, autostart: false, () => {
     expect listed().is_empty() and read_file_bytes("tumble.book") is none
@@ -114,28 +81,6 @@ test "the file is written when the book changes, and only then" with scenarios {
   })
 }
 
-test "a book that's damaged or unreadable is named, and left as it is" with scenarios {
-  scenarios.run(main.main, autostart: false, () => {
-    first = start("--book my.book")
-    first.type_text("p")
-    quit(first)
-    good = read_file_bytes("my.book") else panic("it wasn't written")
-    (contents, is_denied) = each(
-      (copy good[..good.size / 2], false),
-      (List<u8>(), false),
-      (List.filled(5 << 20, u8(0)), false),
-      (copy good, true),
-    )
-
-    write_file("my.book", contents)
-    main_host().edit_disk(disk => if is_denied { disk.denied = ["my.book"] })
-    second = start_command("--book my.book", has_terminal: true)
-    expect second.wait_for_exit(1s) == 1 and second.stderr().contains("my.book")
-    main_host().edit_disk(disk => disk.denied = [])
-    expect read_file_bytes("my.book") == contents
-  })
-}
-
 test "a write that fails is reported, and the next change tries again" with scenarios {
   (keys, names) = each(("stwo\r", "two 1 prop, one 1 prop"), ("sone\ry", "one 1 prop"))
   scenarios.run(main.main, autostart: false, () => {
@@ -146,16 +91,6 @@ test "a write that fails is reported, and the next change tries again" with scen
     expect read_file_bytes("later/my.book") is none
     press(run, keys, "A platform catches")
     expect listed("--book later/my.book").join(", ") == names
-  })
-}
-
-test "a book that's still unwritten at the end is reported on standard error" with scenarios {
-  scenarios.run(main.main, autostart: false, () => {
-    run = start("--book nowhere/my.book")
-    run.type_text(each("p", "sone\r"))
-    run.type_text("q")
-    expect run.wait_for_exit(1s) == 1
-    expect run.stderr().contains("couldn't be written to nowhere/my.book")
   })
 }
 

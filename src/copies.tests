@@ -125,6 +125,22 @@ test "if the file has gone, a copy shows its whole book, and then writes it" wit
   })
 }
 
+test "if the file has lost its Best, a copy shows it, and writes it next time" with scenarios {
+  scenarios.run(main.main, autostart: false, () => {
+    backup = file_with(["old"])
+    write_file("tumble.book", backup)
+    run = start()
+    press_and_wait(run, "{first_act}{steps(768)}")
+    expect names_in_file() == "Best, old"
+    write_file("tumble.book", backup)
+    expect open_book(run) == ["Best 3 props 406 applause/s", "old 0 props"]
+    escape(run)
+    expect read_file_bytes("tumble.book") == backup
+    press_and_wait(run, "sone\r")
+    expect listed() == ["Best 3 props 406 applause/s", "one 3 props 406 applause/s", "old 0 props"]
+  })
+}
+
 test "if two copies race for one name, the later write wins" with scenarios {
   scenarios.run(main.main, autostart: false, () => {
     (first, second) = (start(), start())
@@ -132,6 +148,17 @@ test "if two copies race for one name, the later write wins" with scenarios {
     press_and_wait(first, "sone\r")
     press_and_wait(second, "\r")
     expect listed() == ["one 1 prop"]
+  })
+}
+
+test "a deletion wins the race for a name too, if it's the later write" with scenarios {
+  scenarios.run(main.main, autostart: false, () => {
+    write_file("tumble.book", file_with(["one"]))
+    (first, second) = (start(), start())
+    expect open_book(first) == ["one 0 props"]
+    press_and_wait(second, "psone\ry")
+    press(first, "xy", "The book is empty.")
+    expect listed().is_empty() and open_book(second).is_empty()
   })
 }
 

@@ -1,5 +1,15 @@
-import ./helpers { book_rows, first_act, two_platforms }
+import ./book { WorkingBook }
+import ./helpers { as_filed, book_rows, first_act, kept, platform, two_platforms }
 import ./player_helpers { Player }
+import ./view
+
+// What's inside the frame of the dialog that's open, if there is one.
+fn Player.dialog_lines(self) -> List<Text> {
+  @screen.lines().filter_map(line => {
+    [_, inside, _] = line.split_text("│").list() else return none
+    copy inside.trim()
+  })
+}
 
 // Every dialog
 
@@ -33,6 +43,27 @@ test "a comma is part of a name, and does nothing in the book or the help" {
   player.press(",")
   expect player.screen == shown and player.state.routine.tally.ticks == 3
   expect player.state.pace == :normal
+}
+
+test "no key in one dialog opens another, and Last time can't be deleted" {
+  var book = WorkingBook.new(), player = Player.paused()
+  book.keep_as_last_time(kept([platform(57, 3)]))
+  player.state.take_in(as_filed(book))
+  player.press("sone\rb")
+  expect player.selected_entry() == "Last time 1 prop"
+  expect player.dialog_lines().last() == "↑↓ choose  Enter bring back  Esc close"
+  listing = copy player.screen
+  player.press("xy?s")
+  expect player.screen == listing and player.names() == ["Last time", "one"]
+  player.press("\x1b[B")
+  expect player.dialog_lines().last() == "↑↓ choose  Enter bring back  Esc close  x delete"
+  player.press("\x1b")
+  expect player.dialog_lines().is_empty()
+
+  player.press("?sb")
+  expect player.dialog_lines() == view.help.lines().map(line => copy line)
+  player.press("\x1b")
+  expect player.dialog_lines().is_empty()
 }
 
 // The name prompt

@@ -91,6 +91,9 @@ pub fn book_in(contents: [u8]) -> WorkingBook {
   WorkingBook.new(book_file.decode(contents) else panic("the book is damaged"))
 }
 
+// The line above the last, without the spaces around it.
+pub fn hint_on(screen: Str) -> Text { copy screen.lines()[22].trim() }
+
 // A line of the open book, with single spaces between its words.
 pub data BookRow { words: Text, is_selected: Bool }
 

@@ -26,6 +26,18 @@ test "Alt-Q doesn't quit" with scenarios {
   })
 }
 
+test "Alt-Esc is two presses of Esc, so it closes the prompt and keeps nothing" with scenarios {
+  scenarios.run(main.main, autostart: false, () => {
+    run = start()
+    press(run, "psab", "Name: ab")
+    run.type_text("\x1b\x1b")
+    expect run.wait_for_exit(1s) is none and not screen(run).contains("Name:")
+    press(run, "b", "The book is empty.")
+    escape(run)
+    press(run, "s", "Name:{" ".repeat(20)}")
+  })
+}
+
 // The arrows, Home, End, Delete and Page Down.
 const named_keys: List<Text> = [
   "\x1b[A", "\x1b[B", "\x1b[C", "\x1b[D", "\x1b[H", "\x1b[F", "\x1b[3~", "\x1b[6~",

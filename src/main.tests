@@ -30,3 +30,17 @@ test "a book that's damaged or unreadable is named, and left as it is" with scen
     expect read_file_bytes("my.book") == contents
   })
 }
+
+test "standard error says what's wrong with the book" with scenarios {
+  (name, problem) = each(
+    ("empty", "is damaged, or holds an act that the rules forbid"),
+    ("folder", "can't be read: it's a folder"),
+  )
+
+  scenarios.run(main, autostart: false, () => {
+    write_file("empty", "")
+    write_file("folder/other", "")
+    run = start_command("--book {name}", has_terminal: true)
+    expect run.wait_for_exit(1s) == 1 and run.stderr() == "tumble: {name} {problem}\n"
+  })
+}

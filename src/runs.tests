@@ -1,6 +1,6 @@
 // These tests run the real main several times on one simulated machine, which keeps its book.
 import server/scenarios { main_host, read_file_bytes, start_command, write_file }
-import ./helpers { file_with, first_act, lesser_act, two_platforms }
+import ./helpers { file_with, first_act, hint_on, lesser_act, two_platforms }
 import ./main
 import ./run_helpers {
   escape, listed, names_in_file, press, press_and_wait, quit, screen, start, steps,
@@ -91,6 +91,25 @@ test "a write that fails is reported, and the next change tries again" with scen
     expect read_file_bytes("later/my.book") is none
     press(run, keys, "A platform catches")
     expect listed("--book later/my.book").join(", ") == names
+  })
+}
+
+test "a refusal hides the warning of a failed write only while it lasts" with scenarios {
+  warning = "The book couldn't be written: no such file or folder."
+  hints = [
+    ("psone\r", warning),
+    ("p", "There's no room for it there."),
+    ("l", warning),
+    (",", "Can't step back any further."),
+    (".", warning),
+  ]
+
+  scenarios.run(main.main, autostart: false, () => {
+    run = start("--book a/c")
+    for (keys, hint) in hints {
+      press(run, keys, hint)
+      expect hint_on(screen(run)) == hint
+    }
   })
 }
 

@@ -10,7 +10,7 @@ import ./scoreboard
 
 const key_line = "p/t/o add  m move  x remove  u undo  s keep  b book  f fast  ? help  q quit"
 
-const help = """
+pub const help = """
   A landing on the seesaw throws whoever is on its other end.
   Catch every throw. When everyone and everything comes back to
   the same state without a fall, your routine is endless.

@@ -1,4 +1,4 @@
-import ./helpers { first_act, hoop, platform, trampoline, two_platforms }
+import ./helpers { first_act, hint_on, hoop, platform, trampoline, two_platforms }
 import ./hoops
 import ./player_helpers { Player }
 
@@ -65,6 +65,36 @@ test "a refusal is explained" {
   var player = Player.new()
   player.press("pp")
   expect player.screen.contains("There's no room for it there.")
+}
+
+test "the hint is the latest refusal, or else is about the carry or the prop under the cursor" {
+  hints = [
+    ("pr", "A platform doesn't turn."),
+    ("m", "The arrows carry this prop, and m lets go of it."),
+    ("J", "A prop has to fit inside the tent, above the net."),
+    ("mKt", "A trampoline bounces tumblers on. Press r to aim it."),
+  ]
+
+  var player = Player.paused()
+  for (keys, hint) in hints {
+    player.press(keys)
+    expect hint_on(player.screen) == hint
+  }
+
+  expect player.screen.lines()[23].trim()
+    == "p/t/o add  m move  x remove  u undo  s keep  b book  f fast  ? help  q quit"
+}
+
+// README.md gives this as a known limit.
+test "a tumbler who has passed up a safe leap is shown on a rope to the floor" {
+  var player = Player.paused()
+  player.press("HhhhhhhkkkplllllKkkorrr")
+  player.step(330)
+  expect player.state.routine.scene.activity(:otto) is :sliding(_)
+  rope = player.screen.lines()[12..20].map(line => line.char_list()[43])
+  expect rope == ['O', 'Γ', '┊', '┊', '┊', '┊', '┊', '┊']
+  expect player.screen.contains("Applause 138 ")
+  expect player.screen.lines()[21].trim() == "No repeat yet: 1 fall in 13.2s on these props."
 }
 
 test "the cursor stays in sight on a terminal of any size" {

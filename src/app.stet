@@ -34,12 +34,6 @@ pub table Pace | ticks_per_frame: Int {
   fast         | 12
 }
 
-// The name prompt, which can go on to ask before it replaces an act.
-pub data Prompt { typed: Text = "", problem: Problem? = none, is_confirming: Bool = false }
-
-// The open book, which can go on to ask before it deletes the selected act.
-pub data Listing { selected: Size = 0, is_confirming: Bool = false }
-
 pub type App {
   pub readonly routine: Routine,
   // Oldest first.
@@ -62,9 +56,6 @@ pub type App {
   // Why the last command did nothing.
   pub readonly refusal: Refusal? = none,
   pub readonly pace: Pace = :normal,
-  pub is_showing_help: Bool = false,
-  pub prompt: Prompt? = none,
-  pub listing: Listing? = none,
 }
   claim if @is_carrying { @routine.rig.props.any(prop => prop.cell == @cursor) }
   claim if @act_at_pickup is not none { @is_carrying }
@@ -165,13 +156,11 @@ pub fn App.step_back(edit self) {
   prove ends_with_steps(@history, @routine)
 }
 
-// Whether the book, the edits, the cursor, the carry and the dialogs are all as they were.
+// Whether the book, the edits, the cursor and the carry are all as they were.
 spec fn App.has_only_moved_in_time(self, before: App) -> Bool {
   (@book, @is_write_due, @write_failure) == (before.book, before.is_write_due, before.write_failure)
     and (@edits, @act_at_pickup) == (before.edits, before.act_at_pickup)
     and (@cursor, @is_carrying) == (before.cursor, before.is_carrying)
-    and (@is_showing_help, @prompt, @listing)
-      == (before.is_showing_help, before.prompt, before.listing)
 }
 
 // Nothing calls this. Its claim is that going back and then as far forward changes nothing but the
@@ -294,8 +283,6 @@ pub fn App.closing(self) -> Closing {
     last_time: if @routine.rig.props.is_empty() { none } else { @as_kept() },
   }
 }
-
-pub fn App.is_using_book(self) -> Bool { @prompt is not none or @listing is not none }
 
 pub fn App.take_in(edit self, filed: Book) {
   claim identical(self, App { ..old self, book: @book })

@@ -1,6 +1,6 @@
-// The prompt that keeps the act under a name, and the list of what the book has.
+// What can cover the ring: the help, the prompt that keeps the act under a name, and the book.
 import extra/term_ui as ui
-import ./app { App, Listing, Prompt }
+import ./app { App }
 import ./book { Entry, Problem }
 
 const dialog_width = 64
@@ -8,8 +8,54 @@ const dialog_width = 64
 // A longer list scrolls, so that the lines above and below the ring stay in sight.
 const list_rows = 14
 
-// Shows the prompt, and returns it as it's left, or none once it's closed.
-pub fn ask_for_name(edit state: App, take prompt: Prompt) -> Prompt? {
+const help = """
+  A landing on the seesaw throws whoever is on its other end.
+  Catch every throw. When everyone and everything comes back to
+  the same state without a fall, your routine is endless.
+  Then add hoops, and keep more bodies aloft, for more applause.
+
+  arrows, hjkl  move the cursor      HJKL   move it further
+  p             add a platform       m      pick up or let go
+  t             add a trampoline     r      aim or retime a prop
+  o             add a hoop           x      remove a prop
+  u             take back an edit    U      redo it
+  s             keep the act         b      open the book of acts
+  space         pause                f      fast forward
+  .             step by one tick     ,      step back by one tick
+  q             quit
+
+  Press ? or Esc to go back to the ring.
+  """
+
+pub type Dialog = help | prompt(Prompt) | listing(Listing)
+
+// The name prompt, which can go on to ask before it replaces an act.
+pub data Prompt { typed: Text = "", problem: Problem? = none, is_confirming: Bool = false }
+
+// The open book, which can go on to ask before it deletes the selected act.
+pub data Listing { selected: Size = 0, is_confirming: Bool = false }
+
+// Shows a dialog, and returns it as it's left, or none once it's closed.
+pub fn show(edit state: App, take dialog: Dialog) -> Dialog? {
+  match take dialog {
+    :help => show_help()
+    :prompt(prompt) => ask_for_name(edit state, prompt)
+    :listing(listing) => show_book(edit state, listing)
+  }
+}
+
+fn show_help() -> Dialog? {
+  var is_open = true
+  ui.dialog("help", "The Perpetual Tumbling Act", width: :fixed(70), () => {
+    for line in help.lines() { ui.label(line) }
+    if ui.is_pressed(:char('?')) or ui.is_pressed(:escape) { is_open = false }
+    if ui.is_pressed(:char('q')) { ui.quit() }
+  })
+
+  if is_open { :help } else { none }
+}
+
+fn ask_for_name(edit state: App, take prompt: Prompt) -> Dialog? {
   var is_open = true
   ui.dialog("prompt", "Keep this act", width: :fixed(dialog_width), () => {
     name = copy prompt.typed.trim_chars(" ")
@@ -39,7 +85,7 @@ pub fn ask_for_name(edit state: App, take prompt: Prompt) -> Prompt? {
     if ui.is_pressed(:escape) { is_open = false }
   })
 
-  if is_open { prompt } else { none }
+  if is_open { :prompt(prompt) } else { none }
 }
 
 table prompt_hint(problem: Problem?) -> Str {
@@ -51,8 +97,7 @@ table prompt_hint(problem: Problem?) -> Str {
   some(:full)          => "The book is full. Replace or delete one of its 30 acts."
 }
 
-// Shows the book, and returns its listing as it's left, or none once it's closed.
-pub fn show_book(edit state: App, take listing: Listing) -> Listing? {
+fn show_book(edit state: App, take listing: Listing) -> Dialog? {
   var is_open = true
   entries = state.book.entries()
   ui.dialog("book", "The book of acts", width: :fixed(dialog_width), () => {
@@ -86,7 +131,7 @@ pub fn show_book(edit state: App, take listing: Listing) -> Listing? {
     if ui.is_pressed(:char('q')) { ui.quit() }
   })
 
-  if is_open { listing } else { none }
+  if is_open { :listing(listing) } else { none }
 }
 
 // It never says ENDLESS, since the rating is only what the file says.

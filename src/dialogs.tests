@@ -1,7 +1,6 @@
 import ./book { WorkingBook }
 import ./helpers { as_filed, book_rows, first_act, kept, platform, two_platforms }
 import ./player_helpers { Player }
-import ./view
 
 // What's inside the frame of the dialog that's open, if there is one.
 fn Player.dialog_lines(self) -> List<Text> {
@@ -61,7 +60,7 @@ test "no key in one dialog opens another, and Last time can't be deleted" {
   expect player.dialog_lines().is_empty()
 
   player.press("?sb")
-  expect player.dialog_lines() == view.help.lines().map(line => copy line)
+  expect player.dialog_lines() == help.lines().map(line => copy line)
   player.press("\x1b")
   expect player.dialog_lines().is_empty()
 }
@@ -76,7 +75,7 @@ test "an act is kept under a name, whose letters aren't commands" {
   player.press("s  quick fix. Us?b \r")
   expect player.names() == ["quick fix. Us?b"] and player.state.book.named[0].kept.act == act
   expect player.state.routine.act() == act and player.state.pace == :paused
-  expect player.state.prompt is none and not player.session.has_quit()
+  expect player.dialog is none and not player.session.has_quit()
 }
 
 test "a name that's refused is explained, and the prompt stays open" {
@@ -93,7 +92,7 @@ test "a name that's refused is explained, and the prompt stays open" {
   player.press("s{name}\r")
   expect player.screen.contains(message) and player.names().is_empty()
   player.press("\x15 12345678901234567890 \r")
-  expect player.names() == ["12345678901234567890"] and player.state.prompt is none
+  expect player.names() == ["12345678901234567890"] and player.dialog is none
 }
 
 test "replacing a name needs a y" {
@@ -146,7 +145,7 @@ test "Enter brings an act back, which ends a carry and can be taken back" {
   (given_up, applause) = (player.state.routine.act(), player.state.applause)
   player.press("b\r")
   expect player.state.routine.act() == kept and player.state.applause == applause
-  expect player.state.listing is none and not player.state.is_carrying
+  expect player.dialog is none and not player.state.is_carrying
   expect player.state.history.is_empty() and player.state.pace == :paused
   player.press("u")
   expect player.state.routine.act() == given_up
@@ -215,4 +214,11 @@ test "the help gives the comma, and fits the screen" {
   expect player.screen.contains(",      step back by one tick")
   expect player.screen.lines()[0].contains("Applause")
     and player.screen.lines()[23].contains("q quit")
+}
+
+test "the help and the key line give the keys for taking back and for the book" {
+  var player = Player.new()
+  expect player.screen.lines()[23].contains(each("u undo", "s keep", "b book", "q quit"))
+  player.press("?")
+  for line in help.lines() { expect player.screen.contains(line) }
 }

@@ -11,6 +11,7 @@ import ./app { App }
 import ./book { Book }
 import ./book_file { WriteFailure }
 import ./closing { LatestClosing, close_book }
+import ./dialogs { Dialog }
 import ./view
 
 // Build a circus act that keeps itself going. Press ? in the ring for the keys.
@@ -39,21 +40,32 @@ fn write_book_if_due(path: Path, edit app: App) {
   app.note_write(written)
 }
 
-fn run_view(path: Path, edit app: App) -> ui.Ending {
-  ui.run(edit app, ui.Options { uses_mouse: false }, (edit draft, edit provider) => {
-    was_using_book = draft.is_using_book()
-    with ui.View = edit provider { view.show(edit draft) }
-    LatestClosing.store(draft.closing())  // This comes first, since a signal can arrive in a write.
-    if draft.is_using_book() and not was_using_book and book_file.load_again(path) is some(filed) {
-      draft.take_in(filed)
+fn refresh_book(path: Path, edit app: App) {
+  if book_file.load_again(path) is some(filed) { app.take_in(filed) }
+}
+
+// What `ui.run` puts back as it was if the view panics.
+data ViewState { app: App, dialog: Dialog? = none }
+
+fn run_view(path: Path, app: App) -> ui.Ending {
+  var state = ViewState { app }
+  ui.run(edit state, ui.Options { uses_mouse: false }, (edit draft, edit provider) => {
+    with ui.View = edit provider {
+      view.show(
+        edit draft.app,
+        edit draft.dialog,
+        (edit current) => refresh_book(path, edit current),
+      )
     }
 
-    write_book_if_due(path, edit draft)
+    // This comes first, since a signal can arrive in a write.
+    LatestClosing.store(draft.app.closing())
+    write_book_if_due(path, edit draft.app)
   })
 }
 
 // Takes over the terminal, runs the view, closes the book, and puts the terminal back.
-fn run_on_screen(path: Path, edit app: App) -> (ui.Ending, WriteFailure?) {
+fn run_on_screen(path: Path, app: App) -> (ui.Ending, WriteFailure?) {
   // However the run ends, the book is closed.
   claim not ui.run called or close_book called
 
@@ -62,7 +74,7 @@ fn run_on_screen(path: Path, edit app: App) -> (ui.Ending, WriteFailure?) {
     // `ui.run` can't return while the terminal isn't taking output.
     with ScreenIo = screen.io(), LatestClosing = app.closing() {
       tasks.race(
-        () => run_view(path, edit app),
+        () => run_view(path, app),
         () => {
           _ = tasks.sleep(forever)  // until the view ends or a signal arrives
           as_cleanup(() => close_book(path, LatestClosing.load()))
@@ -89,8 +101,8 @@ pub fn main() -> u8 {
     return 1
   }
 
-  var app = App.new(filed else Book.new())
-  (ending, failure) = run_on_screen(path, edit app) catch e {
+  app = App.new(filed else Book.new())
+  (ending, failure) = run_on_screen(path, app) catch e {
     return io.report(1, "tumble: can't use the terminal: {e}")
   }
 

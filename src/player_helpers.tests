@@ -1,10 +1,11 @@
 // Runs the view with no terminal and no file.
 import extra/term_ui as ui
 import ./app { App }
+import ./dialogs { Dialog }
 import ./helpers { names_in }
 import ./view
 
-pub data Player { state: App, session: ui.Session, screen: Text = "" }
+pub data Player { state: App, dialog: Dialog? = none, session: ui.Session, screen: Text = "" }
 
 pub fn Player.new(size: (Int, Int) = (80, 24)) -> Player {
   var player = Player { state: App.new(), session: ui.Session.new(size) }
@@ -21,8 +22,10 @@ pub fn Player.paused() -> Player {
 
 pub fn Player.press(edit self, keys: Str) {
   @session.send_keys(keys)
-  frame =
-    @session.render((edit provider) => with ui.View = edit provider { view.show(edit @state) })
+  frame = @session.render((edit provider) => with ui.View = edit provider {
+    view.show(edit @state, edit @dialog, (edit _) => {})
+  })
+
   @screen = frame.text()
 }
 

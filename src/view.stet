@@ -1,8 +1,8 @@
 // What the screen shows, and what each key does.
 import extra/term_ui as ui
 import extra/tui { Frame, Key, Style }
-import ./app { App, Command, Listing, Prompt }
-import ./dialogs
+import ./app { App, Command, Pace }
+import ./dialogs { Dialog, Listing, Prompt }
 import ./drawing { Ink }
 import ./picture
 import ./ring { Cell }
@@ -10,79 +10,63 @@ import ./scoreboard
 
 const key_line = "p/t/o add  m move  x remove  u undo  s keep  b book  f fast  ? help  q quit"
 
-pub const help = """
-  A landing on the seesaw throws whoever is on its other end.
-  Catch every throw. When everyone and everything comes back to
-  the same state without a fall, your routine is endless.
-  Then add hoops, and keep more bodies aloft, for more applause.
+type Action = obey(Command) | toggle_pace(Pace) | single_step | step_back | open(Dialog) | quit
 
-  arrows, hjkl  move the cursor      HJKL   move it further
-  p             add a platform       m      pick up or let go
-  t             add a trampoline     r      aim or retime a prop
-  o             add a hoop           x      remove a prop
-  u             take back an edit    U      redo it
-  s             keep the act         b      open the book of acts
-  space         pause                f      fast forward
-  .             step by one tick     ,      step back by one tick
-  q             quit
-
-  Press ? or Esc to go back to the ring.
-  """
-
-const editing_keys: List<(Key, Command)> = [
-  (:left, :move(-1, 0)),
-  (:right, :move(1, 0)),
-  (:up, :move(0, 1)),
-  (:down, :move(0, -1)),
-  (:char('h'), :move(-1, 0)),
-  (:char('l'), :move(1, 0)),
-  (:char('k'), :move(0, 1)),
-  (:char('j'), :move(0, -1)),
-  (:char('H'), :move(-8, 0)),
-  (:char('L'), :move(8, 0)),
-  (:char('K'), :move(0, 4)),
-  (:char('J'), :move(0, -4)),
-  (:char('p'), :add(:platform)),
-  (:char('t'), :add(:trampoline(:level))),
-  (:char('o'), :add(:hoop(0))),
-  (:char('r'), :turn),
-  (:char('x'), :remove),
-  (:char('m'), :grab_or_release),
-  (:char('u'), :take_back),
-  (:char('U'), :redo),
+// These work while no dialog is open.
+const ring_keys: List<(Key, Action)> = [
+  (:left, :obey(:move(-1, 0))),
+  (:right, :obey(:move(1, 0))),
+  (:up, :obey(:move(0, 1))),
+  (:down, :obey(:move(0, -1))),
+  (:char('h'), :obey(:move(-1, 0))),
+  (:char('l'), :obey(:move(1, 0))),
+  (:char('k'), :obey(:move(0, 1))),
+  (:char('j'), :obey(:move(0, -1))),
+  (:char('H'), :obey(:move(-8, 0))),
+  (:char('L'), :obey(:move(8, 0))),
+  (:char('K'), :obey(:move(0, 4))),
+  (:char('J'), :obey(:move(0, -4))),
+  (:char('p'), :obey(:add(:platform))),
+  (:char('t'), :obey(:add(:trampoline(:level)))),
+  (:char('o'), :obey(:add(:hoop(0)))),
+  (:char('r'), :obey(:turn)),
+  (:char('x'), :obey(:remove)),
+  (:char('m'), :obey(:grab_or_release)),
+  (:char('u'), :obey(:take_back)),
+  (:char('U'), :obey(:redo)),
+  (:char(' '), :toggle_pace(:paused)),
+  (:char('f'), :toggle_pace(:fast)),
+  (:char('.'), :single_step),
+  (:char(','), :step_back),
+  (:char('s'), :open(:prompt(Prompt {}))),
+  (:char('b'), :open(:listing(Listing {}))),
+  (:char('?'), :open(:help)),
+  (:char('q'), :quit),
 ]
 
-pub fn show(edit state: App) {
+// `refresh_book` is called as the prompt or the book opens, to take in what other copies have kept.
+pub fn show(edit state: App, edit dialog: Dialog?, refresh_book: fn(edit App)) {
   // Alt keys do nothing. This comes first, so that no dialog can take one for its plain key.
   ui.intercept_keys(event => event is :key(_, mods) and mods.has_alt)
 
-  is_waiting = state.is_showing_help or state.is_using_book()
-  if ui.every("tick", 1s / app.ticks_per_second) and not is_waiting { state.run_frame() }
-  for (key, command) in editing_keys {
-    if ui.is_pressed(key) { state.obey(command) }
+  if ui.every("tick", 1s / app.ticks_per_second) and dialog is none { state.run_frame() }
+  for (key, action) in ring_keys {
+    if not ui.is_pressed(key) { continue }
+    match action {
+      :obey(command) => state.obey(command)
+      :toggle_pace(pace) => state.toggle_pace(pace)
+      :single_step => state.single_step()
+      :step_back => state.step_back()
+      :open(opened) => {
+        if opened is :prompt(_) | :listing(_) { refresh_book(edit state) }
+        dialog = opened
+      }
+      :quit => ui.quit()
+    }
   }
 
-  if ui.is_pressed(:char(' ')) { state.toggle_pace(:paused) }
-  if ui.is_pressed(:char('f')) { state.toggle_pace(:fast) }
-  if ui.is_pressed(:char('.')) { state.single_step() }
-  if ui.is_pressed(:char(',')) { state.step_back() }
-  if ui.is_pressed(:char('s')) { state.prompt = Prompt {} }
-  if ui.is_pressed(:char('b')) { state.listing = Listing {} }
-  if ui.is_pressed(:char('?')) { state.is_showing_help = true }
-  if ui.is_pressed(:char('q')) { ui.quit() }
-
   ui.canvas((edit frame) => place(edit frame, draw_page(state), state.cursor))
-  if state.is_showing_help { show_help(edit state) }
-  if state.prompt is some(prompt) { state.prompt = dialogs.ask_for_name(edit state, prompt) }
-  if state.listing is some(listing) { state.listing = dialogs.show_book(edit state, listing) }
-}
-
-fn show_help(edit state: App) {
-  ui.dialog("help", "The Perpetual Tumbling Act", width: :fixed(70), () => {
-    for line in help.lines() { ui.label(line) }
-    if ui.is_pressed(:char('?')) or ui.is_pressed(:escape) { state.is_showing_help = false }
-    if ui.is_pressed(:char('q')) { ui.quit() }
-  })
+  if dialog.take() is some(open) { dialog = dialogs.show(edit state, open) }
 }
 
 pub fn draw_page(state: App) -> Frame {

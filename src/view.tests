@@ -103,13 +103,6 @@ test "the cursor stays in sight on a terminal of any size" {
   expect player.screen.contains("╋")
 }
 
-test "the help and the key line give the keys for taking back and for the book" {
-  var player = Player.new()
-  expect player.screen.lines()[23].contains(each("u undo", "s keep", "b book", "q quit"))
-  player.press("?")
-  for line in help.lines() { expect player.screen.contains(line) }
-}
-
 // The ring's keys
 
 test "keys move the cursor and place props" {

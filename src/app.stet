@@ -6,12 +6,13 @@ import ./book_file { WriteFailure }
 import ./closing { Closing }
 import ./edits { Edits, Undone }
 import ./future
-import ./rigging { Kind, Prop, Refusal, Rig }
+import ./pace { Pace, ticks_per_second }
+import ./rigging { Kind, Prop, PropRefusal, Rig }
 import ./ring { Cell }
 import ./routine { Routine }
 import ./tally { Tally, count_up }
 
-pub const ticks_per_second = 25
+part commands
 
 // How long arcs and misses stay on the screen, for the player to put props under them.
 const history_ticks = 10 * ticks_per_second
@@ -19,20 +20,7 @@ const history_ticks = 10 * ticks_per_second
 // A scene, and what happened in the tick that led to it.
 pub data Snapshot { scene: Scene, feat: Feat }
 
-pub type Command =
-  | move(right: i8, up: i8)
-  | add(Kind)
-  | turn
-  | remove
-  | grab_or_release
-  | take_back
-  | redo
-
-pub table Pace | ticks_per_frame: Int {
-  paused       | 0
-  normal       | 1
-  fast         | 12
-}
+pub type Refusal = prop(PropRefusal) | nothing_to_take_back | nothing_to_redo | cannot_step_back
 
 pub type App {
   pub readonly routine: Routine,
@@ -318,168 +306,4 @@ pub fn App.bring_back_from_book(edit self, act: Act) {
 
 fn App.as_kept(self) -> Kept {
   Kept { act: @routine.act(), rating: endless_rating(@routine) }
-}
-
-pub fn App.selected(self) -> Prop? { @routine.rig.prop_at(@cursor) }
-
-pub fn App.obey(edit self, command: Command) {
-  claim never panics
-  claim terminates
-  claim if @refusal is not none { identical(self, App { ..old self, refusal: @refusal }) }
-  claim @applause == old @applause and @book == old @book
-
-  // Every edit withdraws the verdict. Only taking back and redoing also touch the act.
-  claim if @refusal is none and is_edit(command, old @is_carrying) {
-    @routine.is_restart_of(old @routine)
-  } else if command is not :take_back | :redo {
-    identical(@routine, old @routine) and @edits == old @edits
-  }
-
-  // Every edit can be taken back. A whole carry is one, which starts when the prop is picked up.
-  claim if @refusal is none and is_edit(command, old @is_carrying) {
-    @act_at_pickup is none
-      and if not old @is_carrying {
-        @edits.follows(old @edits, (old @routine).act())
-      } else if old @act_at_pickup is some(act) {
-        @edits.follows(old @edits, act)
-      } else {
-        @edits == old @edits
-      }
-  }
-
-  claim if @is_carrying and not old @is_carrying { @act_at_pickup == @routine.act() }
-
-  claim if command is :take_back {
-    if (old @edits.done).last() is some(before) {
-      @has_brought_back(old self, before)
-        and @edits.done + [before] == old @edits.done
-        and @edits.undone == old @edits.undone + [Undone { before, given_up: (old @routine).act() }]
-    } else {
-      @refusal == :nothing_to_take_back
-    }
-  }
-
-  claim if command is :redo {
-    if (old @edits.undone).last() is some(last) {
-      @has_brought_back(old self, last.given_up)
-        and @edits.done == old @edits.done + [last.before]
-        and @edits.undone + [last] == old @edits.undone
-    } else {
-      @refusal == :nothing_to_redo
-    }
-  }
-
-  // A prop is added just when there's room for it.
-  claim if command is :add(kind) {
-    prop = Prop { kind, cell: old @cursor }
-    (@refusal is none) == (old @routine.rig).has_room_for(prop)
-      and if @refusal is none { @routine.rig.props == old @routine.rig.props + [prop] }
-  }
-
-  // Removing takes away the prop under the cursor, and no other.
-  claim if command is :remove {
-    (@refusal is none) == ((old self).selected() is not none) and every prop: Prop {
-      @routine.rig.props.has(prop)
-        == ((old @routine.rig.props).has(prop) and not prop.area().has(old @cursor))
-    }
-  }
-
-  @refusal = none
-  @attempt(command) catch refusal { @refusal = refusal }
-}
-
-spec fn is_edit(command: Command, is_carrying: Bool) -> Bool {
-  match command {
-    :add(_) | :turn | :remove => true
-    :move(_, _) => is_carrying
-    :grab_or_release | :take_back | :redo => false
-  }
-}
-
-// Whether exactly this act is back, with its verdict still to be earned.
-spec fn App.has_brought_back(self, before: App, act: Act) -> Bool {
-  @routine.rig == act.rig
-    and @routine.scene == act.scene
-    and @routine.lap is none
-    and @routine.tally == Tally {}
-    and @history.is_empty()
-    and not @is_carrying
-    and @refusal is none
-    and (@applause, @cursor, @pace) == (before.applause, before.cursor, before.pace)
-}
-
-fn App.attempt(edit self, command: Command) {
-  // An edit that's refused changes nothing.
-  claim if fails { identical(self, old self) }
-
-  match command {
-    :move(right, up) => @move_cursor(right, up)
-    :add(kind) => {
-      rig = @routine.rig.adding(Prop { kind, cell: @cursor })
-      @record_edit()
-      @routine.change_rig(rig)
-    }
-    :turn => {
-      prop = @selected() else fail Refusal.nothing_there
-      rig = @routine.rig.without(prop).adding(Prop { ..prop, kind: prop.kind.turned() })
-      @record_edit()
-      @routine.change_rig(rig)
-    }
-    :remove => {
-      prop = @selected() else fail Refusal.nothing_there
-      rig = @routine.rig.without(prop)
-      @record_edit()
-      @routine.change_rig(rig)
-      @is_carrying = false
-    }
-    :grab_or_release => {
-      prop = @selected() else fail Refusal.nothing_there
-      @cursor = prop.cell
-      @is_carrying = not @is_carrying
-      @act_at_pickup = if @is_carrying { @routine.act() } else { none }
-    }
-    :take_back => {
-      act = @edits.take_back(@routine.act()) else fail Refusal.nothing_to_take_back
-      @bring_back(act)
-    }
-    :redo => {
-      act = @edits.redo() else fail Refusal.nothing_to_redo
-      @bring_back(act)
-    }
-  }
-}
-
-// Call this just before a change to the props, once it can't be refused. Only a carry's first
-// change is recorded.
-fn App.record_edit(edit self) {
-  if not @is_carrying {
-    @edits.record(@routine.act())
-  } else if @act_at_pickup.take() is some(act) {
-    @edits.record(act)
-  }
-}
-
-fn App.bring_back(edit self, act: Act) {
-  @routine = Routine.new(act.rig, act.scene)
-  @history.clear()
-  @faded.clear()
-  @is_carrying = false
-  @act_at_pickup = none
-}
-
-// The cursor stops at the edges of the ring.
-fn App.move_cursor(edit self, right: i8, up: i8) {
-  cell = Cell {
-    column: (@cursor.column + right).clamp(0, ring.columns - 1),
-    row: (@cursor.row + up).clamp(0, ring.rows - 1),
-  }
-
-  if @is_carrying {
-    prop = @selected() else panic("a carried prop is under the cursor")
-    rig = @routine.rig.without(prop).adding(Prop { ..prop, cell })
-    @record_edit()
-    @routine.change_rig(rig)
-  }
-
-  @cursor = cell
 }

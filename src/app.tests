@@ -13,14 +13,14 @@ test "a prop is added at the cursor, turned and removed" {
 }
 
 test "a refusal says why, until the next command" {
-  expect after([each(:turn, :remove, :grab_or_release)]).refusal == :nothing_there
-  expect after([:add(:platform), :turn]).refusal == :cannot_turn
+  expect after([each(:turn, :remove, :grab_or_release)]).refusal == :prop(:nothing_there)
+  expect after([:add(:platform), :turn]).refusal == :prop(:cannot_turn)
   expect after([:turn, :move(1, 0)]).refusal is none
 }
 
 test "a carried prop follows the cursor, and stops at an obstacle" {
   var state = after([:add(:platform), :move(2, 1), :grab_or_release, :move(-6, 0), :move(-1, 0)])
-  expect state.refusal == :no_room and state.routine.rig.props == [platform(51, 3)]
+  expect state.refusal == :prop(:no_room) and state.routine.rig.props == [platform(51, 3)]
   state.obey(:grab_or_release)
   state.obey(:move(8, 0))
   expect state.routine.rig.props == [platform(51, 3)]

@@ -18,19 +18,12 @@ pub type Kind =
 
 pub data Prop { kind: Kind, cell: Cell }
 
-pub type Refusal =
-  | outside_ring
-  | no_room
-  | nothing_there
-  | cannot_turn
-  | nothing_to_take_back
-  | nothing_to_redo
-  | cannot_step_back
+pub type PropRefusal = outside_ring | no_room | nothing_there | cannot_turn
 
 // The next way to set a prop. A hoop goes through eight settings in its half turn.
 pub fn Kind.turned(self) -> Kind {
   match self {
-    :platform => fail Refusal.cannot_turn
+    :platform => fail PropRefusal.cannot_turn
     :trampoline(:level) => :trampoline(:rightward)
     :trampoline(:rightward) => :trampoline(:leftward)
     :trampoline(:leftward) => :trampoline(:level)
@@ -104,9 +97,9 @@ pub fn Rig.adding(self, prop: Prop) -> Rig {
   claim succeeds == @has_room_for(prop)
   claim if succeeds { result.props == @props + [prop] }
 
-  if not airspace.encloses(prop.area()) { fail Refusal.outside_ring }
+  if not airspace.encloses(prop.area()) { fail PropRefusal.outside_ring }
   if hits_fixture(prop) or @props.any(other => prop.area().overlaps(other.area())) {
-    fail Refusal.no_room
+    fail PropRefusal.no_room
   }
 
   proof one_prop_to_a_cell(@props + [prop])
@@ -121,7 +114,7 @@ pub fn Rig.without(self, prop: Prop) -> Rig {
     }
   }
 
-  index = @props.find(prop) else fail Refusal.nothing_there
+  index = @props.find(prop) else fail PropRefusal.nothing_there
   var props = @props
   _ = props.remove(index)
   Rig { props }

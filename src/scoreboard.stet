@@ -1,9 +1,10 @@
 // The lines above and below the ring: the applause, the crowd, the verdict and a hint.
 import extra/tui { Frame, Style }
-import ./app { App, ticks_per_second }
+import ./app { App, Refusal }
 import ./drawing { Ink }
 import ./figures
-import ./rigging { Kind, Refusal }
+import ./pace { ticks_per_second }
+import ./rigging { Kind }
 import ./ring { columns }
 import ./routine { Routine }
 import ./tally { Tally }
@@ -113,10 +114,10 @@ pub fn draw_hint(edit frame: Frame, row: Int, state: App) {
 }
 
 table refusal_text(refusal: Refusal) -> Str {
-  :outside_ring         => "A prop has to fit inside the tent, above the net."
-  :no_room              => "There's no room for it there."
-  :nothing_there        => "None of your props is under the cursor."
-  :cannot_turn          => "A platform doesn't turn."
+  :prop(:outside_ring)  => "A prop has to fit inside the tent, above the net."
+  :prop(:no_room)       => "There's no room for it there."
+  :prop(:nothing_there) => "None of your props is under the cursor."
+  :prop(:cannot_turn)   => "A platform doesn't turn."
   :nothing_to_take_back => "Nothing to take back."
   :nothing_to_redo      => "Nothing to redo."
   :cannot_step_back     => "Can't step back any further."

@@ -1,9 +1,10 @@
 // What the screen shows, and what each key does.
 import extra/term_ui as ui
 import extra/tui { Frame, Key, Style }
-import ./app { App, Command, Pace }
+import ./app { App, Command }
 import ./dialogs { Dialog, Listing, Prompt }
 import ./drawing { Ink }
+import ./pace { Pace, ticks_per_second }
 import ./picture
 import ./ring { Cell }
 import ./scoreboard
@@ -49,7 +50,7 @@ pub fn show(edit state: App, edit dialog: Dialog?, refresh_book: fn(edit App)) {
   // Alt keys do nothing. This comes first, so that no dialog can take one for its plain key.
   ui.intercept_keys(event => event is :key(_, mods) and mods.has_alt)
 
-  if ui.every("tick", 1s / app.ticks_per_second) and dialog is none { state.run_frame() }
+  if ui.every("tick", 1s / ticks_per_second) and dialog is none { state.run_frame() }
   for (key, action) in ring_keys {
     if not ui.is_pressed(key) { continue }
     match action {

@@ -1,6 +1,5 @@
 // The state of the program, and what the player can do to it. It knows nothing about the screen.
 import ./act { Act, Scene }
-import ./applause { Feat }
 import ./book { Book, Entry, Kept, Problem, Rating, WorkingBook }
 import ./book_file { WriteFailure }
 import ./closing { Closing }
@@ -14,20 +13,10 @@ import ./tally { Tally, count_up }
 
 part commands
 
-// How long arcs and misses stay on the screen, for the player to put props under them.
-const history_ticks = 10 * ticks_per_second
-
-// A scene, and what happened in the tick that led to it.
-pub data Snapshot { scene: Scene, feat: Feat }
-
 pub type Refusal = prop(PropRefusal) | nothing_to_take_back | nothing_to_redo | cannot_step_back
 
 pub type App {
   pub readonly routine: Routine,
-  // Oldest first.
-  pub readonly history: Deque<Snapshot> = Deque(),
-  // What came just before `history`, which stepping back brings into view again.
-  faded: Deque<Snapshot> = Deque(),
   // Since the program started.
   pub readonly applause: Size = 0,
   pub readonly book: WorkingBook,
@@ -50,10 +39,6 @@ pub type App {
   claim @applause >= @routine.tally.applause
   // So a verdict that's reached again after stepping back can't change the book.
   claim not beats_best(@routine.lap, @book)
-  claim @routine.steps.size <= @history.size <= history_ticks
-    and @faded.size <= routine.max_steps_back
-  claim @faded.is_empty() or @history.size == history_ticks
-  claim ends_with_steps(@history, @routine)
   // Every change of this copy's own makes a write due.
   claim every pub method except [take_in, note_write, note_failed_write] {
     if old @is_write_due or @book != old @book { @is_write_due }
@@ -68,15 +53,6 @@ spec fn beats_best(judged: Tally?, book: WorkingBook) -> Bool {
     and lap.verdict() == :endless
     and lap.ticks > 0
     and lap.applause * ticks_per_second / lap.ticks > (book.best?.rating else -1)
-}
-
-// Whether the history ends with the ticks that can be stepped back.
-spec fn ends_with_steps(history: Deque<Snapshot>, routine: Routine) -> Bool {
-  every i in history.size - routine.steps.size..history.size {
-    history.get(i) is some(snapshot)
-      and snapshot.scene == routine.scene_before(history.size - 1 - i)
-      and snapshot.feat == applause.feat(routine.rig, routine.scene_before(history.size - i))
-  }
 }
 
 pub fn App.new(filed: Book = Book.new()) -> App {
@@ -114,12 +90,12 @@ pub fn App.step_back(edit self) {
   claim never panics
   claim terminates
   claim @routine.rig == old @routine.rig and @has_only_moved_in_time(old self)
-  claim if old @routine.steps.size == 0 {
+  claim if old @routine.steps_back == 0 {
     identical(self, App { ..old self, pace: :paused, refusal: :cannot_step_back })
   } else {
     @routine.scene == (old @routine).scene_before(1)
       and @routine.tally.ticks == old @routine.tally.ticks - 1
-      and @routine.steps.size == old @routine.steps.size - 1
+      and @routine.steps_back == old @routine.steps_back - 1
       and (old self).has_run(self, 1)
       and @pace == :paused
       and @refusal is none
@@ -133,15 +109,6 @@ pub fn App.step_back(edit self) {
 
   @refusal = none
   @applause -= feat.points()
-  @history.pop_back()
-  spec popped = @history
-  prove ends_with_steps(@history, @routine)
-  if @faded.pop_back() is some(snapshot) {
-    @history.push_front(snapshot)
-    prove every i in 1..@history.size { @history[i] == popped[i - 1] }
-  }
-
-  prove ends_with_steps(@history, @routine)
 }
 
 // Whether the book, the edits, the cursor and the carry are all as they were.
@@ -154,19 +121,13 @@ spec fn App.has_only_moved_in_time(self, before: App) -> Bool {
 // Nothing calls this. Its claim is that going back and then as far forward changes nothing but the
 // pace and the refusal.
 pub fn step_back_and_forward(edit state: App, ticks: Size) {
-  proved require ticks <= state.routine.steps.size
+  proved require ticks <= state.routine.steps_back
   claim state.routine.is_at_same_tick(old state.routine) and state.has_only_moved_in_time(old state)
   claim state.applause == old state.applause
-  claim state.history == old state.history and state.faded == old state.faded
+  claim state.routine.past == old state.routine.past
 
   if ticks == 0 { return }
   spec before = state
-  spec undone = Snapshot {
-    scene: before.routine.scene,
-    feat: applause.feat(before.routine.rig, before.routine.scene_before(1)),
-  }
-
-  prove before.history.last() == undone
   state.step_back()
   step_back_and_forward(edit state, ticks - 1)
   prove state.has_only_moved_in_time(before)
@@ -174,8 +135,6 @@ pub fn step_back_and_forward(edit state: App, ticks: Size) {
   prove state.routine.tally.ticks == before.routine.tally.ticks
   proof routine.the_way_to_a_tick_is_forgotten(state.routine, before.routine)
   prove state.routine.lap == before.routine.lap
-  prove state.history.last() == undone
-  prove state.history == before.history
 }
 
 // Whether the act has moved on by this many ticks, and the applause has grown by what they earned.
@@ -200,20 +159,9 @@ fn App.tick(edit self) {
   claim @book.named == old @book.named and @book.last_time == old @book.last_time
   claim @refusal != :cannot_step_back
   claim @routine.tally.ticks == old @routine.tally.ticks + 1
-  claim @routine.steps.size == min(old @routine.steps.size + 1, 250)
+  claim @routine.steps_back == min(old @routine.steps_back + 1, 250)
 
   feat = @routine.tick()
-  @history.push_back(Snapshot { scene: @routine.scene, feat })
-  spec pushed = @history
-  prove ends_with_steps(@history, @routine)
-  if @history.size > history_ticks {
-    @faded.push_back(@history.remove(0))
-    prove every i in 0..@history.size { @history[i] == pushed[i + 1] }
-  }
-
-  prove ends_with_steps(@history, @routine)
-  if @faded.size > routine.max_steps_back { @faded.pop_front() }
-
   if @refusal == :cannot_step_back { @refusal = none }
   @applause = count_up(@applause, feat.points())
   if endless_rating(@routine) is some(earned) and @book.is_beaten_by(earned) {
@@ -229,16 +177,6 @@ fn endless_rating(routine: Routine) -> Rating? {
 
 // A lap's applause, in points a second.
 pub fn rating(lap: Tally) -> Rating { lap.applause * ticks_per_second / lap.ticks }
-
-// In points a second, over the last two seconds.
-pub fn App.recent_applause(self) -> Int {
-  var points = 0
-  for index in max(@history.size - 2 * ticks_per_second, 0)..@history.size {
-    points += @history[index].feat.points()
-  }
-
-  points / 2
-}
 
 pub fn App.keep_act(edit self, name: Str) {
   claim if succeeds {

@@ -153,8 +153,6 @@ fn App.change_props(edit self, take rig: Rig) {
 
 fn App.bring_back(edit self, act: Act) {
   @routine = Routine.new(act.rig, act.scene)
-  @history.clear()
-  @faded.clear()
   @is_carrying = false
   @act_at_pickup = none
 }
@@ -165,7 +163,7 @@ spec fn App.has_brought_back(self, before: App, act: Act) -> Bool {
     and @routine.scene == act.scene
     and @routine.lap is none
     and @routine.tally == Tally {}
-    and @history.is_empty()
+    and @routine.past.is_empty()
     and not @is_carrying
     and @refusal is none
     and (@applause, @cursor, @pace) == (before.applause, before.cursor, before.pace)

@@ -146,7 +146,7 @@ test "Enter brings an act back, which ends a carry and can be taken back" {
   player.press("b\r")
   expect player.state.routine.act() == kept and player.state.applause == applause
   expect player.dialog is none and not player.state.is_carrying
-  expect player.state.history.is_empty() and player.state.pace == :paused
+  expect player.state.routine.past.is_empty() and player.state.pace == :paused
   player.press("u")
   expect player.state.routine.act() == given_up
   player.press("b\rU")

@@ -29,7 +29,7 @@ test "taking back a removal undoes its falls, and keeps the applause, the cursor
   player.press("u")
   expect player.state.routine.scene.activity(:greta) is :heading(_, stance) | :waiting(stance)
     and stance.perch == platform(25, 3).cell
-  expect not player.screen.contains("●") and player.state.history.is_empty()
+  expect not player.screen.contains("●") and player.state.routine.past.is_empty()
   expect player.screen.contains("Applause 11,827 ") and player.screen.contains("PAUSED")
   expect player.state.cursor == Cell { column: 26, row: 3 }
   player.expect_endless(288, rating: 406)

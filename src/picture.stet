@@ -1,9 +1,10 @@
 // Draws the whole ring, from back to front.
 import extra/tui { Frame }
-import ./app { App, Snapshot }
+import ./app { App }
 import ./drawing { Ink, Stage }
 import ./figures
 import ./ring
+import ./routine { Routine }
 import ./scenery
 import ./troupe { Tumbler }
 
@@ -13,9 +14,9 @@ const fresh_trail = 14
 pub fn draw(state: App) -> Frame {
   scene = state.routine.scene
   var stage = Stage.new()
-  draw_trails(edit stage, state.history)
+  draw_trails(edit stage, state.routine)
   scenery.draw_tent(edit stage)
-  draw_misses(edit stage, state.history)
+  draw_misses(edit stage, state.routine)
   scenery.draw_seesaw(edit stage, scene.low_end())
   for prop in state.routine.rig.props { scenery.draw_prop(edit stage, prop, scene.phase) }
   figures.draw_troupe(edit stage, scene)
@@ -32,20 +33,21 @@ pub fn draw(state: App) -> Frame {
   stage.frame
 }
 
-fn draw_trails(edit stage: Stage, history: Deque<Snapshot>) {
-  for index, past in history {
-    is_fresh = history.size - index <= fresh_trail
-    if not is_fresh and past.scene.phase % 3 != 0 { continue }
+fn draw_trails(edit stage: Stage, routine: Routine) {
+  for ago in reverse 0..routine.ticks_in_view() {
+    scene = routine.scene_ago(ago)
+    is_fresh = ago < fresh_trail
+    if not is_fresh and scene.phase % 3 != 0 { continue }
     for tumbler in Tumbler.all {
-      :flying(body, _) = past.scene.activity(tumbler) else continue
+      :flying(body, _) = scene.activity(tumbler) else continue
       stage.dot(body.at.x, body.waist_y(), if is_fresh { figures.ink(tumbler) } else { :shadow })
     }
   }
 }
 
-fn draw_misses(edit stage: Stage, history: Deque<Snapshot>) {
-  for past in history {
-    for activity in past.scene.activities {
+fn draw_misses(edit stage: Stage, routine: Routine) {
+  for ago in 0..routine.ticks_in_view() {
+    for activity in routine.scene_ago(ago).activities {
       if activity is :in_net(x, _) { stage.write(x / ring.cell_width, ring.net_row, "●", :red) }
     }
   }

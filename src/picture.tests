@@ -48,3 +48,20 @@ fn ends_drawn_low(state: App) -> List<End> {
   picture = draw(state)
   End.all.filter(end => glyph_at(picture, end.seat().x / 16, ring.seesaw_pivot.row - 1) != ' ')
 }
+
+test "a miss's mark stays for ten seconds, across an edit" {
+  var state = App.new()
+  while state.routine.scene.activity(:pip) is not :in_net(_, _) { state.single_step() }
+  :in_net(x, _) = state.routine.scene.activity(:pip) else panic("the loop waited for this")
+  while state.routine.scene.activity(:pip) is :in_net(_, _) { state.single_step() }
+
+  // These catch every later throw.
+  for command in [app.Command.add(:platform), :move(-34, 0), :add(:platform)] {
+    state.obey(command)
+  }
+
+  for _ in 1..249 { state.single_step() }
+  expect glyph_at(draw(state), x / 16, ring.net_row) == '●'
+  state.single_step()
+  expect glyph_at(draw(state), x / 16, ring.net_row) == '╳'
+}

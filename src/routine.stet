@@ -1,18 +1,22 @@
-// The act as it runs on one rig, and the judge that notices when it repeats.
+// The act as it runs, its recent past, and the judge that notices when it repeats on one rig.
 import ./act { Act, Scene }
 import ./applause { Feat }
 import ./future { later }
+import ./pace { ticks_per_second }
 import ./rigging { Rig, hoop_period }
 import ./ring
 import ./rules
 import ./tally { Tally, count_up }
 import ./troupe { Tumbler }
 
-// How far the act can be stepped back from the furthest tick played, which is ten seconds.
-pub const max_steps_back = 250
+// Arcs and misses stay on the screen for this long, and the act can be stepped back as far.
+const recent_ticks = 10 * ticks_per_second
 
-// The act just before a tick.
-pub data Step { scene: Scene, tally: Tally }
+// At the furthest step back, the screen still shows the recent ticks from before that.
+const remembered_ticks = 2 * recent_ticks
+
+// A tick that has been played: the scene that it started from, and what happened in it.
+pub data Step { scene: Scene, feat: Feat }
 
 pub type Routine {
   pub readonly rig: Rig,
@@ -27,8 +31,10 @@ pub type Routine {
   seen: Map<Scene, Tally> = Map(),
   // How many ticks were played with no lap. `seen` has the scenes that they started from.
   ticks_searched: Size = 0,
-  // The ticks that can be stepped back, oldest first.
-  pub readonly steps: Deque<Step> = Deque(),
+  // The latest ticks, newest first, including those on earlier rigs.
+  pub readonly past: Deque<Step> = Deque(),
+  // How many of them can be stepped back.
+  pub readonly steps_back: Size = 0,
 }
   claim @scene.has_footing(@rig)
   claim @tally.records(@rig, @start, @scene)
@@ -51,12 +57,13 @@ pub type Routine {
   } else {
     @ticks_searched == @tally.ticks and not @seen.has(@scene)
   }
-  // The steps are the latest ticks on this rig, as they really were.
-  claim @steps.size <= max_steps_back and @steps.size <= @tally.ticks
-  claim every i in 0..@steps.size {
-    @steps[i].tally.ticks == @tally.ticks - @steps.size + i
-      and @steps[i].tally.records(@rig, @start, @steps[i].scene)
-      and @steps[i].scene.has_footing(@rig)
+  // The ticks that can be stepped back are the latest on this rig, as they really were.
+  claim @steps_back <= @past.size <= remembered_ticks
+  claim @steps_back <= recent_ticks and @steps_back <= @tally.ticks
+  claim every ago in 0..@steps_back {
+    @past[ago].scene == later(@rig, @start, @tally.ticks - 1 - ago)
+      and @past[ago].scene.has_footing(@rig)
+      and @past[ago].feat == applause.feat(@rig, @past[ago].scene)
   }
   // Once there's a lap, every scene from then on comes back exactly, a lap later.
   claim if @lap is some(lap) { lap.ticks > 0 and lap.records(@rig, @scene, @scene) }
@@ -74,7 +81,8 @@ pub fn Routine.change_rig(edit self, take rig: Rig) {
   claim @rig == old rig and @is_restart_of(old self)
 
   scene = @scene.on_new_rig(rig)
-  self = Routine.new(rig, scene)
+  past = replace(edit @past, Deque())
+  self = Routine { rig, scene, start: proof_only(scene), past }
 }
 
 // Whether an edit of `before` has just led to this, which has no verdict and an empty tally.
@@ -87,31 +95,15 @@ pub fn Routine.tick(edit self) -> Feat {
   claim @rig == old @rig and @scene == (old @scene).next(@rig) and @start == old @start
   claim result == applause.feat(@rig, old @scene)
   claim if old @lap is not none { @lap == old @lap }
-  claim @tally.ticks == old @tally.ticks + 1 and @steps.size == min(old @steps.size + 1, 250)
+  claim @tally.ticks == old @tally.ticks + 1 and @steps_back == min(old @steps_back + 1, 250)
   claim @tally.applause == old @tally.applause + result.points()
 
   prove later(@rig, @scene, 1) == @scene.next(@rig)
   proof if @lap is some(lap) { tally.lap_can_start_later(lap, @rig, @scene, 1) }
   feat = applause.feat(@rig, @scene)
-  @steps.push_back(Step { scene: @scene, tally: @tally })
-  spec pushed = @steps
-  prove every i in 0..@steps.size {
-    @steps[i].tally.ticks == @tally.ticks + 1 - @steps.size + i
-      and @steps[i].tally.records(@rig, @start, @steps[i].scene)
-      and @steps[i].scene.has_footing(@rig)
-  }
-
-  if @steps.size > max_steps_back {
-    @steps.pop_front()
-    prove every i in 0..@steps.size { @steps[i] == pushed[i + 1] }
-  }
-
-  prove every i in 0..@steps.size {
-    @steps[i].tally.ticks == @tally.ticks + 1 - @steps.size + i
-      and @steps[i].tally.records(@rig, @start, @steps[i].scene)
-      and @steps[i].scene.has_footing(@rig)
-  }
-
+  @past.push_front(Step { scene: @scene, feat })
+  if @past.size > remembered_ticks { @past.pop_back() }
+  @steps_back = min(@steps_back + 1, recent_ticks)
   if @lap is none and @scene.phase == 0 { @seen[@scene] = @tally }
   @tally = @tally.after(@scene, feat)
   if @lap is none { @ticks_searched = @tally.ticks }
@@ -130,11 +122,11 @@ pub fn Routine.tick(edit self) -> Feat {
 // Undoes the last tick, with all that the judge learned from it, and returns that tick's feat.
 pub fn Routine.step_back(edit self) -> Feat? {
   claim never panics
-  claim (result is none) == (old @steps.size == 0)
+  claim (result is none) == (old @steps_back == 0)
   claim @rig == old @rig and @start == old @start
   claim if result is some(feat) {
     @tally.ticks == old @tally.ticks - 1
-      and @steps.size == old @steps.size - 1
+      and @steps_back == old @steps_back - 1
       and @scene.next(@rig) == old @scene
       and feat == applause.feat(@rig, @scene)
       and @tally.applause == old @tally.applause - feat.points()
@@ -143,7 +135,10 @@ pub fn Routine.step_back(edit self) -> Feat? {
     identical(self, old self)
   }
 
-  Step { scene, tally: then } = try @steps.pop_back()
+  if @steps_back == 0 { return none }
+  Step { scene, feat } = @past.remove(0)
+  @steps_back -= 1
+  then = @tally.before(scene, feat)
   if @ticks_searched > then.ticks {
     @ticks_searched = then.ticks
     @seen.swap_remove(scene)
@@ -161,7 +156,26 @@ pub fn Routine.step_back(edit self) -> Feat? {
   }
 
   (@scene, @tally) = (scene, then)
-  applause.feat(@rig, scene)
+  feat
+}
+
+// How many of the latest ticks the screen shows the arcs and misses of.
+pub fn Routine.ticks_in_view(self) -> Size { min(@past.size, recent_ticks) }
+
+// The scene that a recent tick led to. If an edit came next, this has whoever lost their platform
+// falling already, which makes no arc or mark.
+pub fn Routine.scene_ago(self, ticks: Size) -> Scene {
+  require ticks <= @past.size
+
+  if ticks == 0 { @scene } else { @past[ticks - 1].scene }
+}
+
+// In points a second, over the last two seconds.
+pub fn Routine.recent_applause(self) -> Int {
+  var points = 0
+  for ago in 0..min(@past.size, 2 * ticks_per_second) { points += @past[ago].feat.points() }
+
+  points / 2
 }
 
 // The scene this many ticks ago.
@@ -172,7 +186,7 @@ pub spec fn Routine.scene_before(self, ticks: Int) -> Scene {
 pub spec fn Routine.is_at_same_tick(self, other: Routine) -> Bool {
   (@rig, @scene, @tally, @lap) == (other.rig, other.scene, other.tally, other.lap)
     and @start == other.start
-    and @steps.size == other.steps.size
+    and @steps_back == other.steps_back
 }
 
 // However a tick was reached, by going forward or back, it has the same scene, tally and verdict.

@@ -79,7 +79,8 @@ test "stepping back retraces 250 ticks, through a verdict, and going on retraces
 
   expect routine.step_back() is none
   for _ in 0..250 { _ = routine.tick() }
-  expect routine.is_at(played[furthest]) and routine.steps == played[furthest].steps
+  expect routine.is_at(played[furthest]) and routine.past == played[furthest].past
+  expect routine.steps_back == played[furthest].steps_back
 }
 
 test "stepping back stops at the first scene on a rig" {

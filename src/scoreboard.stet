@@ -13,7 +13,9 @@ import ./troupe { Tumbler }
 const meter_cells = 10
 
 // From 0 for silence to `meter_cells` for an ovation, which takes 400 points a second.
-fn excitement(state: App) -> Int { min(state.recent_applause().isqrt() / 2, meter_cells) }
+fn excitement(state: App) -> Int {
+  min(state.routine.recent_applause().isqrt() / 2, meter_cells)
+}
 
 pub fn put_line(edit frame: Frame, row: Int, text: Str, style: Style) {
   frame.put(0, row, " ".repeat(columns), style)

@@ -28,6 +28,9 @@ pub fn Tally.after(self, scene: Scene, feat: Feat) -> Tally {
   }
 }
 
+// Undoes `after`.
+pub fn Tally.before(self, scene: Scene, feat: Feat) -> Tally { @since(Tally {}.after(scene, feat)) }
+
 fn on_floor_in(scene: Scene) -> Size {
   claim (result > 0) == any tumbler: Tumbler { scene.activity(tumbler).position().y == 0 }
 

@@ -1,6 +1,6 @@
 // The state of the program, and what the player can do to it. It knows nothing about the screen.
 import ./act { Act, Scene }
-import ./book { Book, Entry, Kept, Problem, Rating, WorkingBook }
+import ./book { Book, Entry, Kept, Problem, Rating, WorkingBook, rank }
 import ./book_file { WriteFailure }
 import ./closing { Closing }
 import ./edits { Edits, Undone }
@@ -20,10 +20,6 @@ pub type App {
   // Since the program started.
   pub readonly applause: Size = 0,
   pub readonly book: WorkingBook,
-  // Whether the book has changed since the last try at writing it.
-  pub readonly is_write_due: Bool = false,
-  // Why that try failed, if it did.
-  pub readonly write_failure: WriteFailure? = none,
   pub readonly cursor: Cell = Cell { column: 57, row: 3 },
   // Whether the prop under the cursor moves with it.
   pub readonly is_carrying: Bool = false,
@@ -41,7 +37,7 @@ pub type App {
   claim not beats_best(@routine.lap, @book)
   // Every change of this copy's own makes a write due.
   claim every pub method except [take_in, note_write, note_failed_write] {
-    if old @is_write_due or @book != old @book { @is_write_due }
+    if old @book.status is :due or @book != old @book { @book.status is :due }
   }
   // Only keeping and deleting give a write a name to change.
   claim every pub method except [keep_act, delete_act] {
@@ -52,7 +48,7 @@ spec fn beats_best(judged: Tally?, book: WorkingBook) -> Bool {
   judged is some(lap)
     and lap.verdict() == :endless
     and lap.ticks > 0
-    and lap.applause * ticks_per_second / lap.ticks > (book.best?.rating else -1)
+    and lap.applause * ticks_per_second / lap.ticks > rank(book.base.best)
 }
 
 pub fn App.new(filed: Book = Book.new()) -> App {
@@ -70,7 +66,7 @@ pub fn App.run_frame(edit self) {
 
   for done in 0..@pace.ticks_per_frame {
     invariant @has_run(old self, done)
-    invariant if old @is_write_due or @book != old @book { @is_write_due }
+    invariant if old @book.status is :due or @book != old @book { @book.status is :due }
 
     @tick()
   }
@@ -113,7 +109,7 @@ pub fn App.step_back(edit self) {
 
 // Whether the book, the edits, the cursor and the carry are all as they were.
 spec fn App.has_only_moved_in_time(self, before: App) -> Bool {
-  (@book, @is_write_due, @write_failure) == (before.book, before.is_write_due, before.write_failure)
+  @book == before.book
     and (@edits, @act_at_pickup) == (before.edits, before.act_at_pickup)
     and (@cursor, @is_carrying) == (before.cursor, before.is_carrying)
 }
@@ -147,16 +143,16 @@ spec fn App.has_run(self, before: App, ticks: Int) -> Bool {
 
 fn App.tick(edit self) {
   // Only an endless routine sets a record, and only by beating the old one.
-  claim @book.best
+  claim @book.base.best
     == if @routine.lap is some(lap)
         and lap.verdict() == :endless
-        and rating(lap) > ((old @book.best)?.rating else -1) {
+        and rating(lap) > rank(old @book.base.best) {
           some(Kept { act: @routine.act(), rating: rating(lap) })
         } else {
-          old @book.best
+          old @book.base.best
         }
 
-  claim @book.named == old @book.named and @book.last_time == old @book.last_time
+  claim @book.named() == (old @book).named() and @book.base.last_time == old @book.base.last_time
   claim @refusal != :cannot_step_back
   claim @routine.tally.ticks == old @routine.tally.ticks + 1
   claim @routine.steps_back == min(old @routine.steps_back + 1, 250)
@@ -164,9 +160,8 @@ fn App.tick(edit self) {
   feat = @routine.tick()
   if @refusal == :cannot_step_back { @refusal = none }
   @applause = count_up(@applause, feat.points())
-  if endless_rating(@routine) is some(earned) and @book.is_beaten_by(earned) {
+  if endless_rating(@routine) is some(earned) and @book.base.is_beaten_by(earned) {
     @book.keep_as_best(@routine.act(), earned)
-    @is_write_due = true
   }
 }
 
@@ -180,7 +175,7 @@ pub fn rating(lap: Tally) -> Rating { lap.applause * ticks_per_second / lap.tick
 
 pub fn App.keep_act(edit self, name: Str) {
   claim if succeeds {
-    @book.named.first() is some(entry)
+    @book.named().first() is some(entry)
       and entry.name == name
       and entry.kept.act == @routine.act()
       and (entry.kept.rating is not none) == (@routine.lap?.verdict() == :endless)
@@ -189,25 +184,16 @@ pub fn App.keep_act(edit self, name: Str) {
   claim identical(@routine, old @routine)
 
   @book.keep(Entry { name, kept: @as_kept() })
-  @is_write_due = true
 }
 
-pub fn App.delete_act(edit self, name: Str) {
-  @book.delete(name)
-  @is_write_due = true
-}
+pub fn App.delete_act(edit self, name: Str) { @book.delete(name) }
 
 // What would be kept if the run ended now.
 pub fn App.closing(self) -> Closing {
   claim result.last_time == if @routine.rig.props.is_empty() { none } else { some(@as_kept()) }
   claim result.book == @book
-  claim result.has_unwritten == (@is_write_due or @write_failure is not none)
 
-  Closing {
-    book: @book,
-    has_unwritten: @is_write_due or @write_failure is not none,
-    last_time: if @routine.rig.props.is_empty() { none } else { @as_kept() },
-  }
+  Closing { book: @book, last_time: if @routine.rig.props.is_empty() { none } else { @as_kept() } }
 }
 
 pub fn App.take_in(edit self, filed: Book) {
@@ -217,18 +203,14 @@ pub fn App.take_in(edit self, filed: Book) {
 }
 
 pub fn App.note_write(edit self, written: Book) {
-  require (written.best?.rating else -1) >= (@book.best?.rating else -1)
+  require not @book.base.has_better_best_than(written)
   claim @book.shows(written)
 
   @book = WorkingBook.new(written)
-  @is_write_due = false
-  @write_failure = none
 }
 
-// The next try waits for the next change, or the end of the run.
 pub fn App.note_failed_write(edit self, failure: WriteFailure) {
-  @is_write_due = false
-  @write_failure = failure
+  @book.note_failed_write(failure)
   @refusal = none  // It would hide the warning.
 }
 

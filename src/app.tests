@@ -172,9 +172,9 @@ test "Best is the act on the tick of its verdict, unless an older one is at leas
   book.keep_as_best(kept([]).act, older)
   var state = with_two_platforms(book), fast = with_two_platforms(book)
   state.run(527)
-  expect state.book == book
+  expect as_filed(state.book) == as_filed(book) and state.book.status is :written
   state.run(1)
-  expect state.book.best
+  expect state.book.base.best
     == if older < 147 { Kept { act: state.routine.act(), rating: 147 } } else { kept([], older) }
 
   // Here the verdict comes in the middle of a frame.

@@ -11,7 +11,7 @@ test "the book lists Best, Last time, and then the others, newest first" {
 }
 
 test "a name is 1 to 20 printable ASCII characters, and not one of the book's own" {
-  expect book_of(["a", "~ !", "best", "Best 2", "x".repeat(20)]).named.size == 5
+  expect book_of(["a", "~ !", "best", "Best 2", "x".repeat(20)]).entries().size == 5
   expect book_of([""]) fails :blank_name
   expect book_of(["x".repeat(21)]) fails :long_name
   expect book_of([
@@ -25,7 +25,7 @@ test "a book of 30 named acts refuses another, but can replace one" {
   expect book.keep(Entry { name: "act 30", kept: kept([]) }) fails :full
   replacement = Entry { name: "act 7", kept: kept([platform(57, 3)]) }
   book.keep(replacement)
-  expect book.named.size == 30 and book.named[0] == replacement
+  expect as_filed(book).named.size == 30 and as_filed(book).named[0] == replacement
 }
 
 test "taking in the file keeps the higher Best, and the file's at a tie" {
@@ -36,5 +36,5 @@ test "taking in the file keeps the higher Best, and the file's at a tie" {
   other.keep_as_best(theirs.act, rating)
   book.take_in(Book.new())
   book.take_in(as_filed(other))
-  expect book.best == if rating < 147 { ours } else { theirs }
+  expect book.base.best == if rating < 147 { ours } else { theirs }
 }

@@ -4,7 +4,7 @@ import crc
 import io
 import system { FsError }
 import tasks
-import ./book { Book, WorkingBook }
+import ./book { Book, WorkingBook, rank }
 
 const checksum_size = 4
 
@@ -74,7 +74,7 @@ fn updated(contents: [u8]?, take working: WorkingBook) -> Book {
   // Best never gets worse, and an act only leaves the file if this copy replaced or deleted it.
   claim if succeeds and contents is some(found) {
     decode(found) is some(filed)
-      and (result.best?.rating else -1) >= (filed.best?.rating else -1)
+      and rank(result.best) >= rank(filed.best)
       and every entry in filed.named {
         result.named.has(entry) or (old working.unwritten_names).has(entry.name)
       }

@@ -49,8 +49,8 @@ test "a book that an earlier version wrote still opens" {
   book = book_in(codec.from_hex(earlier_book.lines().join("")) else panic("it's hex"))
   expect names_in(book) == ["Best", "Last time", "old one"]
   props: List<Prop> = [platform(57, 3), platform(25, 3), hoop(26, 8)]
-  expect book.best_rating() == 400 and book.named[0].kept.act.rig.props == props
-  expect book.last_time is some(last) and last.act.rig.props == props + [trampoline(26, 12)]
+  expect book.base.best_rating() == 400 and book.base.named[0].kept.act.rig.props == props
+  expect book.base.last_time is some(last) and last.act.rig.props == props + [trampoline(26, 12)]
 }
 
 test "a file that's cut short, added to or changed in any bit is damaged" {

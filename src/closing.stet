@@ -3,7 +3,7 @@ import ./book { Kept, WorkingBook }
 import ./book_file { WriteFailure }
 
 // All that it takes to close the book. A bare ring has no `last_time`.
-pub data Closing { book: WorkingBook, has_unwritten: Bool, last_time: Kept? }
+pub data Closing { book: WorkingBook, last_time: Kept? }
 
 // The view keeps this up to date, so that another task can close the book.
 pub shared port LatestClosing = Closing { store, load }
@@ -13,13 +13,13 @@ pub fn Closing.load(self) -> Closing { self }
 
 // Keeps Last time, and writes whatever is unwritten. Returns why that failed, if it did.
 pub fn close_book(path: Path, closing: Closing) -> WriteFailure? {
-  claim if closing.has_unwritten { book_file.save called }
+  claim if closing.book.status is not :written { book_file.save called }
   claim every book_file.save(_, _) failed failure { result == failure }
   claim result is none or book_file.save failed _
 
   // The act is written as Last time, unless it's that already, and no more names are changed.
   claim before book_file.save(_, written) {
-    (closing.last_time is none or written.last_time == closing.last_time)
+    (closing.last_time is none or written.base.last_time == closing.last_time)
       and written.unwritten_names == closing.book.unwritten_names
   }
 
@@ -27,21 +27,20 @@ pub fn close_book(path: Path, closing: Closing) -> WriteFailure? {
     known = if found is some(filed) and not closing.book.is_last_time_unwritten {
       filed.last_time
     } else {
-      closing.book.last_time
+      closing.book.base.last_time
     }
 
     is_new = closing.last_time is not none and closing.last_time != known
-    book_file.save.calls.size == if is_new or closing.has_unwritten { 1 } else { 0 }
+    book_file.save.calls.size == if is_new or closing.book.status is not :written { 1 } else { 0 }
   }
 
   var working = copy closing.book
   if book_file.load_again(path) is some(filed) { working.take_in(filed) }
-  if closing.last_time is some(kept) and working.last_time != kept {
+  if closing.last_time is some(kept) and working.base.last_time != kept {
     working.keep_as_last_time(kept)
-  } else if not closing.has_unwritten {
-    return none
   }
 
+  if working.status is :written { return none }
   _ = book_file.save(path, working) catch failure { return failure }
   none
 }

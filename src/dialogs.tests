@@ -73,7 +73,8 @@ test "an act is kept under a name, whose letters aren't commands" {
   player.step(100)
   act = player.state.routine.act()
   player.press("s  quick fix. Us?b \r")
-  expect player.names() == ["quick fix. Us?b"] and player.state.book.named[0].kept.act == act
+  expect player.names() == ["quick fix. Us?b"]
+    and as_filed(player.state.book).named[0].kept.act == act
   expect player.state.routine.act() == act and player.state.pace == :paused
   expect player.dialog is none and not player.session.has_quit()
 }
@@ -102,7 +103,7 @@ test "replacing a name needs a y" {
   answer = each("y", "n", "\r", "q", "\x1b")
   player.press(answer)
   expect player.names() == ["one"] and not player.session.has_quit()
-  expect player.state.book.named[0].kept.act.rig.props.is_empty() == (answer != "y")
+  expect as_filed(player.state.book).named[0].kept.act.rig.props.is_empty() == (answer != "y")
   expect player.screen.contains("Name: one") == (answer != "y" and answer != "\x1b")
 }
 
@@ -176,10 +177,12 @@ test "a full book refuses a new name but replaces an old one, and its last entry
   player.press(two_platforms)
   player.step(528)
   for number in 1..=31 { player.press("sa very long name {number.zero_pad(3)}\r") }
-  expect player.screen.contains("The book is full.") and player.state.book.named.size == 30
+  expect player.screen.contains("The book is full.")
+    and as_filed(player.state.book).named.size == 30
   player.press("\x1b")
   player.press("sa very long name 007\ry")
-  expect player.names()[1] == "a very long name 007" and player.state.book.named.size == 30
+  expect player.names()[1] == "a very long name 007"
+    and as_filed(player.state.book).named.size == 30
   player.press("b" + "\x1b[B".repeat(30))
   expect player.selected_entry() == "a very long name 001 2 props 147 applause/s"
   expect player.screen.contains("Best 147/s") and player.screen.contains("q quit")

@@ -27,10 +27,10 @@ claim never uses files except [book_file.load, book_file.load_again, book_file.s
 const time_to_stop = 5s
 
 fn write_book_if_due(path: Path, edit app: App) {
-  claim book_file.save.calls.size == if old app.is_write_due { 1 } else { 0 }
+  claim book_file.save.calls.size == if old app.book.status is :due { 1 } else { 0 }
   claim before book_file.save(_, written) { written == old app.book }
 
-  if not app.is_write_due { return }
+  if app.book.status is not :due { return }
 
   // A signal doesn't cut the write short.
   written = as_cleanup(() => book_file.save(path, app.book)) catch failure {

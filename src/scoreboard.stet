@@ -103,13 +103,13 @@ fn seconds(tally: Tally) -> Text {
 pub fn draw_hint(edit frame: Frame, row: Int, state: App) {
   if state.refusal is some(refusal) {
     put_line(edit frame, row, refusal_text(refusal), Ink.red.on(:night))
-  } else if state.write_failure is some(reason) {
+  } else if state.book.status is :failed(reason) {
     put_line(edit frame, row, "The book couldn't be written: {reason}.", Ink.red.on(:night))
   } else {
     put_line(edit frame, row, hint(state.is_carrying, state.selected()?.kind), Ink.wood.on(:night))
   }
 
-  if state.book.best_rating() is some(best) {
+  if state.book.base.best_rating() is some(best) {
     record = "Best {best}/s "
     frame.put(columns - record.size, row, record, Ink.gold.on(:night))
   }

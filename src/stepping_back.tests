@@ -64,9 +64,9 @@ test "stepping back past a verdict withdraws it until its tick, and leaves Best 
   player.step_back(100)
   expect player.screen.contains("No repeat yet") and player.screen.contains("Best 406/s")
   player.expect_endless(100, rating: 406)
-  expect player.state.book == book and not player.state.is_write_due
+  expect player.state.book == book and book.status is :written
   player.press(",searly\r")
-  expect player.state.book.named[0].kept.rating is none
+  expect as_filed(player.state.book).named[0].kept.rating is none
 }
 
 test "stepping back leaves U its work" {

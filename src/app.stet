@@ -1,8 +1,8 @@
-// The state of the program, and what the player can do to it. It knows nothing about the screen.
+// The state of the program, and how it moves in time. Its parts have the rest of what the player
+// can do to it. It knows nothing about the screen or the disk.
 import ./act { Act, Scene }
 import ./book { Book, Entry, Kept, Problem, Rating, WorkingBook, rank }
 import ./book_file { WriteFailure }
-import ./closing { Closing }
 import ./edits { Edits, Undone }
 import ./future
 import ./pace { Pace, ticks_per_second }
@@ -11,7 +11,7 @@ import ./ring { Cell }
 import ./routine { Routine }
 import ./tally { Tally, count_up }
 
-part commands
+part commands, keeping
 
 pub type Refusal = prop(PropRefusal) | nothing_to_take_back | nothing_to_redo | cannot_step_back
 
@@ -163,67 +163,4 @@ fn App.tick(edit self) {
   if endless_rating(@routine) is some(earned) and @book.base.is_beaten_by(earned) {
     @book.keep_as_best(@routine.act(), earned)
   }
-}
-
-fn endless_rating(routine: Routine) -> Rating? {
-  lap = try routine.lap
-  if lap.verdict() == :endless { rating(lap) } else { none }
-}
-
-// A lap's applause, in points a second.
-pub fn rating(lap: Tally) -> Rating { lap.applause * ticks_per_second / lap.ticks }
-
-pub fn App.keep_act(edit self, name: Str) {
-  claim if succeeds {
-    @book.named().first() is some(entry)
-      and entry.name == name
-      and entry.kept.act == @routine.act()
-      and (entry.kept.rating is not none) == (@routine.lap?.verdict() == :endless)
-  }
-
-  claim identical(@routine, old @routine)
-
-  @book.keep(Entry { name, kept: @as_kept() })
-}
-
-pub fn App.delete_act(edit self, name: Str) { @book.delete(name) }
-
-// What would be kept if the run ended now.
-pub fn App.closing(self) -> Closing {
-  claim result.last_time == if @routine.rig.props.is_empty() { none } else { some(@as_kept()) }
-  claim result.book == @book
-
-  Closing { book: @book, last_time: if @routine.rig.props.is_empty() { none } else { @as_kept() } }
-}
-
-pub fn App.take_in(edit self, filed: Book) {
-  claim identical(self, App { ..old self, book: @book })
-
-  @book.take_in(filed)
-}
-
-pub fn App.note_write(edit self, written: Book) {
-  require not @book.base.has_better_best_than(written)
-  claim @book.shows(written)
-
-  @book = WorkingBook.new(written)
-}
-
-pub fn App.note_failed_write(edit self, failure: WriteFailure) {
-  @book.note_failed_write(failure)
-  @refusal = none  // It would hide the warning.
-}
-
-pub fn App.bring_back_from_book(edit self, act: Act) {
-  claim never panics
-  claim @has_brought_back(old self, act) and @book == old @book
-  claim @edits.follows(old @edits, (old @routine).act())
-
-  @refusal = none
-  @edits.record(@routine.act())
-  @bring_back(act)
-}
-
-fn App.as_kept(self) -> Kept {
-  Kept { act: @routine.act(), rating: endless_rating(@routine) }
 }

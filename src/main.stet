@@ -8,9 +8,8 @@ import tasks
 import terminal
 import extra/term_ui as ui
 import ./app { App }
-import ./book { Book }
 import ./book_file { WriteFailure }
-import ./closing { LatestClosing, close_book }
+import ./book_sync { Closing, LatestClosing, after_event, close_book, load_book, refresh_book }
 import ./dialogs { Dialog }
 import ./view
 
@@ -22,27 +21,10 @@ data Options {
 Options is cli.Cli { book as "--book FILE" }
 
 claim never uses files except [book_file.load, book_file.load_again, book_file.save]
+claim never uses files except [load_book, refresh_book, after_event, close_book]
 
 // How long the program has to finish after a signal such as SIGTERM.
 const time_to_stop = 5s
-
-fn write_book_if_due(path: Path, edit app: App) {
-  claim book_file.save.calls.size == if old app.book.status is :due { 1 } else { 0 }
-  claim before book_file.save(_, written) { written == old app.book }
-
-  if app.book.status is not :due { return }
-
-  // A signal doesn't cut the write short.
-  written = as_cleanup(() => book_file.save(path, app.book)) catch failure {
-    return app.note_failed_write(failure)
-  }
-
-  app.note_write(written)
-}
-
-fn refresh_book(path: Path, edit app: App) {
-  if book_file.load_again(path) is some(filed) { app.take_in(filed) }
-}
 
 // What `ui.run` puts back as it was if the view panics.
 data ViewState { app: App, dialog: Dialog? = none }
@@ -51,16 +33,10 @@ fn run_view(path: Path, app: App) -> ui.Ending {
   var state = ViewState { app }
   ui.run(edit state, ui.Options { uses_mouse: false }, (edit draft, edit provider) => {
     with ui.View = edit provider {
-      view.show(
-        edit draft.app,
-        edit draft.dialog,
-        (edit current) => refresh_book(path, edit current),
-      )
+      view.show(edit draft.app, edit draft.dialog, (edit now) => refresh_book(path, edit now))
     }
 
-    // This comes first, since a signal can arrive in a write.
-    LatestClosing.store(draft.app.closing())
-    write_book_if_due(path, edit draft.app)
+    after_event(path, edit draft.app)
   })
 }
 
@@ -72,7 +48,7 @@ fn run_on_screen(path: Path, app: App) -> (ui.Ending, WriteFailure?) {
   (outcome, received) = terminal.full_screen(time_to_stop, screen => {
     // The book is closed in here, where signals are still caught. That takes a second task, because
     // `ui.run` can't return while the terminal isn't taking output.
-    with ScreenIo = screen.io(), LatestClosing = app.closing() {
+    with ScreenIo = screen.io(), LatestClosing = Closing.of(app) {
       tasks.race(
         () => run_view(path, app),
         () => {
@@ -91,7 +67,7 @@ fn run_on_screen(path: Path, app: App) -> (ui.Ending, WriteFailure?) {
 pub fn main() -> u8 {
   options = cli.read<Options>("tumble") catch e { return cli.report(e) }
   path: Path = if options.book is some(file) { file.path() } else { "tumble.book" }
-  filed = book_file.load(path) catch e {
+  filed = load_book(path) catch e {
     problem = match e {
       io.Error(failure) => "can't be read: {failure.reason}"
       book_file.Damaged(_) => "is damaged, or holds an act that the rules forbid"
@@ -101,7 +77,7 @@ pub fn main() -> u8 {
     return 1
   }
 
-  app = App.new(filed else Book.new())
+  app = App.new(filed)
   (ending, failure) = run_on_screen(path, app) catch e {
     return io.report(1, "tumble: can't use the terminal: {e}")
   }

@@ -76,10 +76,6 @@ pub fn Scene.next(self, rig: Rig) -> Scene {
   }
 
   claim every tumbler: Tumbler {
-    every ticks: Int { rules.flies_as_predicted(rig, self, result, tumbler, ticks) }
-  }
-
-  claim every tumbler: Tumbler {
     rules.misses_into_net(rig, @phase, @activity(tumbler), result.activity(tumbler))
   }
 

@@ -26,7 +26,8 @@ pub fn Edits.record(edit self, take before: Act) {
 
 // Whether this is `earlier` after one more edit, which was made to the act `before`.
 pub spec fn Edits.follows(self, earlier: Edits, before: Act) -> Bool {
-  @done == earlier.done[max(earlier.done.size - 99, 0)..] + [before] and @undone.is_empty()
+  // The last 100 are kept. That's spelled out, so that a slip in `max_edits` fails the proof.
+  @done == earlier.done[max(earlier.done.size + 1 - 100, 0)..] + [before] and @undone.is_empty()
 }
 
 // Returns the act from just before the last edit.

@@ -95,8 +95,11 @@ pub fn Routine.tick(edit self) -> Feat {
   claim @rig == old @rig and @scene == (old @scene).next(@rig) and @start == old @start
   claim result == applause.feat(@rig, old @scene)
   claim if old @lap is not none { @lap == old @lap }
-  claim @tally.ticks == old @tally.ticks + 1 and @steps_back == min(old @steps_back + 1, 250)
+  claim @tally.ticks == old @tally.ticks + 1
   claim @tally.applause == old @tally.applause + result.points()
+
+  // The 250 is spelled out, here and in `App.tick`, so a slip in `recent_ticks` fails the proof.
+  claim @steps_back == min(old @steps_back + 1, 250)
 
   prove later(@rig, @scene, 1) == @scene.next(@rig)
   proof if @lap is some(lap) { tally.lap_can_start_later(lap, @rig, @scene, 1) }

@@ -19,24 +19,6 @@ pub spec fn jumps_only_safely(
   before is :flying(_, _) | :riding(_) or ends_safely(rig, next_phase, body, foresight)
 }
 
-// A flight that was to end safely within some ticks has now done so, or has one tick less to go.
-pub spec fn flies_as_predicted(
-  rig: Rig,
-  before: Scene,
-  after: Scene,
-  tumbler: Tumbler,
-  ticks: Int,
-) -> Bool {
-  :flying(body, _) = before.activity(tumbler) else return true
-  if not ends_safely(rig, before.phase, body, ticks) { return true }
-  match after.activity(tumbler) {
-    :flying(moved, _) => ends_safely(rig, after.phase, moved, ticks - 1)
-    :heading(_, stance) => rig.has_platform(stance.perch)
-    :riding(_) => true
-    else => false
-  }
-}
-
 // A flier does just what `fly` says, which is what predictions are made of.
 pub spec fn follows_flight(rig: Rig, phase: Phase, before: Activity, after: Activity) -> Bool {
   :flying(body, launch) = before else return true

@@ -75,7 +75,7 @@ pub fn App.run_frame(edit self) {
 pub fn App.single_step(edit self) {
   claim never panics except [count_up]
   claim terminates
-  claim @has_run(old self, 1)
+  claim @has_run(old self, 1) and @routine.remembers_one_more_than(old @routine)
   claim @has_only_moved_in_time(old self) or beats_best(@routine.lap, old @book)
 
   @pace = :paused
@@ -92,6 +92,7 @@ pub fn App.step_back(edit self) {
     @routine.scene == (old @routine).scene_before(1)
       and @routine.tally.ticks == old @routine.tally.ticks - 1
       and @routine.steps_back == old @routine.steps_back - 1
+      and (old @routine).remembers_one_more_than(@routine)
       and (old self).has_run(self, 1)
       and @pace == :paused
       and @refusal is none
@@ -127,10 +128,13 @@ pub fn step_back_and_forward(edit state: App, ticks: Size) {
   state.step_back()
   step_back_and_forward(edit state, ticks - 1)
   prove state.has_only_moved_in_time(before)
+  spec earlier = state.routine
+  prove before.routine.remembers_one_more_than(earlier)
   state.single_step()
   prove state.routine.tally.ticks == before.routine.tally.ticks
   proof routine.the_way_to_a_tick_is_forgotten(state.routine, before.routine)
   prove state.routine.lap == before.routine.lap
+  proof routine.a_replayed_tick_has_the_same_past(state.routine, before.routine, earlier)
 }
 
 // Whether the act has moved on by this many ticks, and the applause has grown by what they earned.

@@ -97,15 +97,14 @@ fn App.attempt(edit self, command: Command) {
 
   match command {
     :move(right, up) => @move_cursor(right, up)
-    :add(kind) => @change_props(@routine.rig.adding(Prop { kind, cell: @cursor }))
+    :add(kind) => @change_props(removed: none, added: Prop { kind, cell: @cursor })
     :turn => {
       prop = @selected() else fail PropRefusal.nothing_there
-      @change_props(@routine.rig.without(prop).adding(Prop { ..prop, kind: prop.kind.turned() }))
+      @change_props(removed: prop, added: Prop { ..prop, kind: prop.kind.turned() })
     }
     :remove => {
       prop = @selected() else fail PropRefusal.nothing_there
-      @change_props(@routine.rig.without(prop))
-      @is_carrying = false
+      @change_props(removed: prop, added: none)
     }
     :grab_or_release => {
       prop = @selected() else fail PropRefusal.nothing_there
@@ -133,15 +132,19 @@ fn App.move_cursor(edit self, right: i8, up: i8) {
 
   if @is_carrying {
     prop = @selected() else panic("a carried prop is under the cursor")
-    @change_props(@routine.rig.without(prop).adding(Prop { ..prop, cell }))
+    @change_props(removed: prop, added: Prop { ..prop, cell })
+  } else {
+    @cursor = cell
   }
-
-  @cursor = cell
 }
 
-// Every change to the props comes through here, once it can't be refused. Only a carry's first
-// change is recorded as an edit.
-fn App.change_props(edit self, take rig: Rig) {
+// Every change to the props comes through here. In a carry the cursor follows the prop, and the
+// carry ends if the prop has gone.
+fn App.change_props(edit self, removed: Prop?, added: Prop?) {
+  others = if removed is some(prop) { @routine.rig.without(prop) } else { @routine.rig }
+  rig = if added is some(prop) { others.adding(prop) } else { others }
+
+  // Only a carry's first change is recorded as an edit.
   if not @is_carrying {
     @edits.record(@routine.act())
   } else if @act_at_pickup.take() is some(act) {
@@ -149,6 +152,9 @@ fn App.change_props(edit self, take rig: Rig) {
   }
 
   @routine.change_rig(rig)
+  if @is_carrying {
+    if added is some(prop) { @cursor = prop.cell } else { @is_carrying = false }
+  }
 }
 
 fn App.bring_back(edit self, act: Act) {

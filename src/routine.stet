@@ -95,7 +95,7 @@ pub fn Routine.tick(edit self) -> Feat {
   claim @rig == old @rig and @scene == (old @scene).next(@rig) and @start == old @start
   claim result == applause.feat(@rig, old @scene)
   claim if old @lap is not none { @lap == old @lap }
-  claim @tally.ticks == old @tally.ticks + 1
+  claim @tally.ticks == old @tally.ticks + 1 and @remembers_one_more_than(old self)
   claim @tally.applause == old @tally.applause + result.points()
 
   // The 250 is spelled out, here and in `App.tick`, so a slip in `recent_ticks` fails the proof.
@@ -130,6 +130,7 @@ pub fn Routine.step_back(edit self) -> Feat? {
   claim if result is some(feat) {
     @tally.ticks == old @tally.ticks - 1
       and @steps_back == old @steps_back - 1
+      and (old self).remembers_one_more_than(self)
       and @scene.next(@rig) == old @scene
       and feat == applause.feat(@rig, @scene)
       and @tally.applause == old @tally.applause - feat.points()
@@ -186,6 +187,12 @@ pub spec fn Routine.scene_before(self, ticks: Int) -> Scene {
   later(@rig, @start, @tally.ticks - ticks)
 }
 
+// Whether this past is one tick and then the earlier one, as far as there's room.
+pub spec fn Routine.remembers_one_more_than(self, earlier: Routine) -> Bool {
+  @past.size == min(earlier.past.size + 1, remembered_ticks)
+    and every ago in 1..@past.size { @past[ago] == earlier.past[ago - 1] }
+}
+
 pub spec fn Routine.is_at_same_tick(self, other: Routine) -> Bool {
   (@rig, @scene, @tally, @lap) == (other.rig, other.scene, other.tally, other.lap)
     and @start == other.start
@@ -197,6 +204,13 @@ pub proof fn the_way_to_a_tick_is_forgotten(one: Routine, other: Routine) {
   require one.rig == other.rig, one.start == other.start, one.tally.ticks == other.tally.ticks
 
   claim one.scene == other.scene and one.tally == other.tally and one.lap == other.lap
+}
+
+pub proof fn a_replayed_tick_has_the_same_past(one: Routine, other: Routine, earlier: Routine) {
+  require one.is_at_same_tick(other), one.steps_back > 0
+  require one.remembers_one_more_than(earlier), other.remembers_one_more_than(earlier)
+
+  claim one.past == other.past
 }
 
 // Whoever loses their platform to an edit is above the net, and lands in it right below.

@@ -57,7 +57,8 @@ No question about the spec is open.
 ### Verdicts
 - Every act repeats sooner or later, and each kind of loop is reported. An endless one needn't use
   every tumbler or the seesaw, since bouncing forever is enough.
-- After an edit the act goes on from where it was, so the same props can settle into different loops.
+- After an edit the act goes on from where it was, so the same props can settle into different
+  loops.
 
 ### Stepping back
 - Arcs and red marks that had faded come back, and the meter and the crowd are as they were.
@@ -86,7 +87,7 @@ No question about the spec is open.
   open after a refusal. Capitals matter, so "best" is an ordinary name.
 - An act that replaces another is the newest. An act with no props can be kept under a name.
 - Best and Last time can't be deleted. Ratings are compared as they're shown, in whole numbers.
-- After a signal the program has five seconds to keep Last time, and a second SIGINT ends it at once.
+- After a signal the program has five seconds to keep Last time. A second SIGINT ends it at once.
 
 ### The file
 - It has a checksum, so an empty file, or one that was edited by hand, is damaged.
